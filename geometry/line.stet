@@ -1,0 +1,54 @@
+// Points and directed lines. Every answer here is exact, for any Int coordinates.
+
+pub data Point { x: Int, y: Int }
+
+Point is Shown {
+  fn text(self) -> Text { "({@x}, {@y})" }
+}
+
+// The endless line through two points, which faces from the first to the second.
+pub data Line { from: Point, to: Point } where from != to
+
+// Left and right are as seen along a line, when x grows eastward and y grows northward.
+pub type Side = left | on | right
+
+// Returns the line at this x, facing north.
+pub fn Line.vertical(x: Int) -> Line { Line { from: Point { x, y: 0 }, to: Point { x, y: 1 } } }
+
+// Returns the line at this y, facing east.
+pub fn Line.horizontal(y: Int) -> Line { Line { from: Point { x: 0, y }, to: Point { x: 1, y } } }
+
+// Returns the same line facing the other way, so that its left and right change places.
+pub fn Line.reversed(self) -> Line { Line { from: @to, to: @from } }
+
+pub fn Line.side_of(self, point: Point) -> Side { @side_of_step(@from, point) }
+
+// Says whether a step from start to end moves toward this line's left or its right. A step that's
+// parallel to the line, or goes nowhere, gives :on.
+pub inline fn Line.side_of_step(self, start: Point, end: Point) -> Side {
+  if @to.x.checked_sub(@from.x) is some(line_x)
+      and @to.y.checked_sub(@from.y) is some(line_y)
+      and end.x.checked_sub(start.x) is some(step_x)
+      and end.y.checked_sub(start.y) is some(step_y) {
+    return side_by_sign(i128(line_x) * step_y - i128(line_y) * step_x)
+  }
+
+  @side_of_long_step(start, end)
+}
+
+// The same, where a difference of two coordinates doesn't fit in an Int. Multiplied out, the cross
+// product has four terms. Each fits in an i128 but their sum may not, so it's added up in quarters.
+fn Line.side_of_long_step(self, start: Point, end: Point) -> Side {
+  (a, b, c, d) = (cross(@to, end), cross(start, @to), cross(end, @from), cross(@from, start))
+  quarters = a / 4 + b / 4 + c / 4 + d / 4
+  remainders = a % 4 + b % 4 + c % 4 + d % 4
+
+  // The remainders come to at most 12 either way, so they can't outweigh four quarters.
+  side_by_sign(if -4 < quarters < 4 { 4 * quarters + remainders } else { quarters })
+}
+
+fn cross(a: Point, b: Point) -> i128 { i128(a.x) * b.y - i128(a.y) * b.x }
+
+fn side_by_sign(cross_product: i128) -> Side {
+  if cross_product > 0 { :left } else if cross_product < 0 { :right } else { :on }
+}
