@@ -1,0 +1,55 @@
+// Finds the vertical or horizontal lines that halve both sets. There often aren't any, but where
+// there are, they make the tidiest cuts.
+
+import sorted
+
+import ../geometry/line { Line, Point }
+
+pub type Axis = x | y
+
+// The whole numbers from low to high, including both.
+pub data Span { low: Int, high: Int } where low <= high
+
+pub fn Axis.coordinate(self, point: Point) -> Int {
+  match self {
+    :x => point.x
+    :y => point.y
+  }
+}
+
+// Returns the line that crosses this axis squarely at a coordinate.
+pub fn Axis.line_at(self, coordinate: Int) -> Line {
+  match self {
+    :x => Line.vertical(coordinate)
+    :y => Line.horizontal(coordinate)
+  }
+}
+
+// Returns the coordinates at which a line across this axis halves both sets.
+pub fn Axis.halving_span(self, red: [Point], blue: [Point]) -> Span? {
+  @median_span(red).overlap(@median_span(blue))
+}
+
+// Returns the coordinates that have at most half of the points strictly on either side.
+fn Axis.median_span(self, points: [Point]) -> Span {
+  if points.is_empty() { return Span { low: Int.min_value(), high: Int.max_value() } }
+
+  var coordinates = points.map(point => @coordinate(point))
+  low = nth_least(edit coordinates, (points.size - 1) / 2)
+  high = nth_least(edit coordinates, points.size / 2)
+  Span { low, high }
+}
+
+fn nth_least(edit numbers: [Int], n: Size) -> Int {
+  require n < numbers.size
+
+  sorted.select_nth(edit numbers, n, (a, b) => a < b)
+  numbers[n]
+}
+
+pub fn Span.overlap(self, other: Span) -> Span? {
+  (low, high) = (max(@low, other.low), min(@high, other.high))
+  if low <= high { Span { low, high } } else { none }
+}
+
+pub fn Span.middle(self) -> Int { Int((i128(@low) + @high).floor_div(2)) }
