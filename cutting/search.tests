@@ -1,0 +1,51 @@
+import ../tests/helpers { Cell, Layout, at, is_halved, on_grid }
+
+fn halves_both(red: [Point], blue: [Point]) -> Bool {
+  line = halving_line(red, blue)
+  is_halved(red, line) and is_halved(blue, line)
+}
+
+test "one point of each kind is cut by the line through both" {
+  expect halving_line([at(0, 0)], [at(5, 3)]) == Line { from: at(0, 0), to: at(5, 3) }
+}
+
+test "sets that lie apart on one line are cut along it" {
+  red = [at(0, 0), at(1, 1), at(2, 2)]
+  blue = [at(7, 7), at(8, 8)]
+  line = halving_line(red, blue)
+  expect (red[..] + blue).all(point => line.side_of(point) == :on)
+}
+
+test "the check rejects a line with more than half on either side" {
+  points = [at(0, 0), at(1, 0), at(2, 0)]
+  expect halves(Line.vertical(1), points)
+  expect not halves(Line.vertical(0), points) and not halves(Line.vertical(2), points)
+}
+
+test "every two sets of up to three points on a 3 by 3 grid are halved" {
+  var sets: List<List<Point>> = [[]]
+  for a in 0..9 {
+    sets.push([at(a % 3, a / 3)])
+    for b in a..9 {
+      sets.push([a, b].map(cell => at(cell % 3, cell / 3)))
+      for c in b..9 { sets.push([a, b, c].map(cell => at(cell % 3, cell / 3))) }
+    }
+  }
+
+  for red in sets { expect sets.all(blue => halves_both(red, blue)) }
+}
+
+test "repeated and collinear points are halved" (red: [Cell], blue: [Cell]) {
+  expect halves_both(on_grid(red), on_grid(blue))
+}
+
+test "points with any coordinates are halved" (red: [Point], blue: [Point]) {
+  expect halves_both(red, blue)
+}
+
+test "large sets are halved, in every pair of layouts" {
+  var rng = random.new(each(0..4))
+  red = each(Layout.all).points(rng.between(200, 500), edit rng)
+  blue = each(Layout.all).points(rng.between(200, 500), edit rng)
+  expect halves_both(red, blue)
+}
