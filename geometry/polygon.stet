@@ -1,0 +1,58 @@
+// Convex polygons, kept exactly as the lines that bound them.
+
+import ./line { Line, Point }
+
+// The edges go counterclockwise, so the inside is on their left. Each turns left from the one
+// before it, by more than nothing and less than a half turn.
+pub type Polygon { pub readonly edges: List<Line> }
+
+pub type BadBoundary = no_area | not_convex
+
+BadBoundary is Shown {
+  fn text(self) -> Text {
+    match self {
+      :no_area => "the boundary needs three corners that aren't on one line"
+      :not_convex => "the boundary isn't convex, or its corners aren't in order"
+    }
+  }
+}
+
+// The corners may go either way around. One may be repeated straight away, the last may repeat the
+// first, and some may lie along an edge.
+pub fn Polygon.new(boundary: [Point]) -> Polygon fails BadBoundary {
+  steps = steps_around(boundary)
+  var edges = List<Line>(), turns_left = false, turns_right = false, reversals = 0
+  for at, step in steps {
+    next = steps[(at + 1) % steps.size]
+    turn = step.side_of(next.to)
+    if turn != :on { edges.push(step) }
+    if turn == :left { turns_left = true }
+    if turn == :right { turns_right = true }
+    if is_rising(step) != is_rising(next) { reversals += 1 }
+  }
+
+  if edges.is_empty() { fail :no_area }
+
+  // A five-pointed star turns just one way too, but it goes back and forth more than once.
+  if (turns_left and turns_right) or reversals != 2 { fail :not_convex }
+
+  Polygon { edges: if turns_left { edges } else { edges.reversed().map(edge => edge.reversed()) } }
+}
+
+// Returns a line from each corner to the next, skipping any that repeat.
+fn steps_around(boundary: [Point]) -> List<Line> {
+  var steps = List<Line>()
+  for at, from in boundary {
+    to = boundary[(at + 1) % boundary.size]
+    if from != to { steps.push(Line { from, to }) }
+  }
+
+  steps
+}
+
+fn is_rising(step: Line) -> Bool { (step.from.x, step.from.y) < (step.to.x, step.to.y) }
+
+// Returns true if the point is inside or on the border.
+pub fn Polygon.contains(self, point: Point) -> Bool {
+  @edges.all(edge => edge.side_of(point) != :right)
+}

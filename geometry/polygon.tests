@@ -1,0 +1,60 @@
+import ../tests/helpers { Cell, at, on_grid, plain_side }
+
+const triangle = [at(0, 0), at(4, 0), at(0, 4)]
+
+test "a polygon contains its inside and its border, whichever way its corners go" {
+  polygon = Polygon.new(if each(true, false) { copy triangle[..] } else { triangle.reversed() })
+  for x in -1..=5 {
+    for y in -1..=5 {
+      expect polygon.contains(at(x, y)) == (x >= 0 and y >= 0 and x + y <= 4)
+    }
+  }
+}
+
+test "repeated corners and corners along an edge make no edges of their own" {
+  expect Polygon.new([at(0, 0), at(2, 0), at(4, 0), at(4, 0), at(0, 4), at(0, 0)]).edges.size == 3
+}
+
+test "a boundary with no area is refused" {
+  expect Polygon.new([]) fails :no_area
+  expect Polygon.new([at(1, 1)]) fails :no_area
+  expect Polygon.new([at(0, 0), at(2, 2), at(1, 1)]) fails :no_area
+}
+
+test "a dent, a star, a spike and a second lap are refused" {
+  expect Polygon.new([at(0, 0), at(4, 0), at(1, 1), at(0, 4)]) fails :not_convex
+  expect Polygon.new([at(0, 3), at(4, 3), at(1, 0), at(2, 4), at(3, 0)]) fails :not_convex
+  expect Polygon.new([at(0, 0), at(6, 0), at(4, 0), at(0, 4)]) fails :not_convex
+  expect Polygon.new(triangle[..] + triangle) fails :not_convex
+}
+
+// A convex boundary visits no corner twice, and has them all on the same side of every edge.
+fn is_plainly_convex(boundary: [Point]) -> Bool {
+  var corners = copy boundary
+  corners.dedup()
+  if corners.first() == corners.last() { _ = corners.pop() }
+
+  var sides = Set<Int>()
+  for i, from in corners {
+    edge = Line { from, to: corners[(i + 1) % corners.size] }
+    sides.extend(corners.map(corner => plain_side(edge, corner)))
+  }
+
+  Set.of(corners).size == corners.size and sides.has(1) != sides.has(-1)
+}
+
+fn is_accepted(boundary: [Point]) -> Bool {
+  _ = Polygon.new(boundary) catch _ { return false }
+  true
+}
+
+test "of all five-step walks on a 3 by 3 grid, just the convex ones are accepted" {
+  for walk in 0..9.pow(5) {
+    boundary = List.filled_by(5, step => walk / 9.pow(step) % 9).map(cell => at(cell % 3, cell / 3))
+    expect is_accepted(boundary) == is_plainly_convex(boundary)
+  }
+}
+
+test "of longer walks, just the convex ones are accepted" (cells: [Cell]) {
+  expect is_accepted(on_grid(cells)) == is_plainly_convex(on_grid(cells))
+}
