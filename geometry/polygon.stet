@@ -1,5 +1,6 @@
 // Convex polygons, kept exactly as the lines that bound them.
 
+import ./crossing { Corner, Crossing }
 import ./line { Line, Point }
 
 // The edges go counterclockwise, so the inside is on their left. Each turns left from the one
@@ -55,4 +56,13 @@ fn is_rising(step: Line) -> Bool { (step.from.x, step.from.y) < (step.to.x, step
 // Returns true if the point is inside or on the border.
 pub fn Polygon.contains(self, point: Point) -> Bool {
   @edges.all(edge => edge.side_of(point) != :right)
+}
+
+// Returns the corners counterclockwise, with no repeats.
+pub fn Polygon.corners(self) -> List<Corner> { @crossings().map(crossing => crossing.corner()) }
+
+// Returns the point at which each edge starts.
+fn Polygon.crossings(self) -> List<Crossing> {
+  count = @edges.size
+  List.filled_by(count, at => Crossing.new(@edges[(at + count - 1) % count], @edges[at]))
 }

@@ -58,3 +58,8 @@ test "of all five-step walks on a 3 by 3 grid, just the convex ones are accepted
 test "of longer walks, just the convex ones are accepted" (cells: [Cell]) {
   expect is_accepted(on_grid(cells)) == is_plainly_convex(on_grid(cells))
 }
+
+test "the corners come back counterclockwise, without those along an edge" {
+  clockwise = Polygon.new([at(0, 0), at(0, 4), at(2, 2), at(4, 0)])
+  expect "{clockwise.corners()}" == "[(0, 0), (4, 0), (0, 4)]"
+}

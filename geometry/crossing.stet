@@ -1,0 +1,44 @@
+// The exact point where two lines cross.
+
+import big { Integer }
+
+import ./fraction { Fraction }
+import ./line { Line }
+
+// The point (x / scale, y / scale), with a positive scale. It isn't reduced, which would take far
+// longer than anything else that's done with it.
+pub type Crossing { x: Integer, y: Integer, scale: Integer }
+
+// A corner of a region.
+pub data Corner { x: Fraction, y: Fraction }
+
+pub Corner is Shown {
+  fn text(self) -> Text { "({@x}, {@y})" }
+}
+
+// For a point (x, y), a * x + b * y + c is zero on the line and positive to its left.
+type Equation { a: Integer, b: Integer, c: Integer }
+
+fn Equation.new(line: Line) -> Equation {
+  Equation {
+    a: Integer.from_i128(i128(line.from.y) - line.to.y),
+    b: Integer.from_i128(i128(line.to.x) - line.from.x),
+    c: Integer.from_i128(i128(line.from.x) * line.to.y - i128(line.from.y) * line.to.x),
+  }
+}
+
+// The second line has to turn left from the first.
+pub fn Crossing.new(first: Line, second: Line) -> Crossing {
+  require first.side_of_step(second.from, second.to) == :left
+
+  (p, q) = (Equation.new(first), Equation.new(second))
+  Crossing {
+    x: p.b.mul(q.c).sub(q.b.mul(p.c)),
+    y: p.c.mul(q.a).sub(q.c.mul(p.a)),
+    scale: p.a.mul(q.b).sub(q.a.mul(p.b)),
+  }
+}
+
+pub fn Crossing.corner(self) -> Corner {
+  Corner { x: fraction.reduced(@x, @scale), y: fraction.reduced(@y, @scale) }
+}
