@@ -39,6 +39,11 @@ pub fn Crossing.new(first: Line, second: Line) -> Crossing {
   }
 }
 
+pub fn Crossing.is_right_of(self, line: Line) -> Bool {
+  equation = Equation.new(line)
+  equation.a.mul(@x).add(equation.b.mul(@y)).add(equation.c.mul(@scale)).sign() < 0
+}
+
 pub fn Crossing.corner(self) -> Corner {
   Corner { x: fraction.reduced(@x, @scale), y: fraction.reduced(@y, @scale) }
 }

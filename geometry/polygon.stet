@@ -4,7 +4,8 @@ import ./crossing { Corner, Crossing }
 import ./line { Line, Point }
 
 // The edges go counterclockwise, so the inside is on their left. Each turns left from the one
-// before it, by more than nothing and less than a half turn.
+// before it, by more than nothing and less than a half turn. An edge may have no length, which lets
+// a polygon that has been cut down to a segment or a point be treated like any other.
 pub type Polygon { pub readonly edges: List<Line> }
 
 pub type BadBoundary = no_area | not_convex
@@ -58,8 +59,28 @@ pub fn Polygon.contains(self, point: Point) -> Bool {
   @edges.all(edge => edge.side_of(point) != :right)
 }
 
-// Returns the corners counterclockwise, with no repeats.
-pub fn Polygon.corners(self) -> List<Corner> { @crossings().map(crossing => crossing.corner()) }
+// Returns the corners counterclockwise, with no repeats. A segment has two, and a point has one.
+pub fn Polygon.corners(self) -> List<Corner> {
+  var corners = @crossings().map(crossing => crossing.corner())
+  corners.dedup()
+  if corners.size > 1 and corners.first() == corners.last() { _ = corners.pop() }
+  corners
+}
+
+// Returns the part that's on a line or to its left. The line has to meet the polygon.
+pub fn Polygon.left_part(self, line: Line) -> Polygon {
+  is_cut_off = @crossings().map(crossing => crossing.is_right_of(line))
+  if not is_cut_off.has(false) { panic("the line misses the polygon") }
+
+  var edges = List<Line>()
+  for at, edge in @edges {
+    (loses_start, loses_end) = (is_cut_off[at], is_cut_off[(at + 1) % @edges.size])
+    if not (loses_start and loses_end) { edges.push(edge) }
+    if loses_end and not loses_start { edges.push(line) }
+  }
+
+  Polygon { edges }
+}
 
 // Returns the point at which each edge starts.
 fn Polygon.crossings(self) -> List<Crossing> {

@@ -1,4 +1,5 @@
 import ../tests/helpers { Cell, at, on_grid, plain_side }
+import ../tests/shapes { encloses, is_split }
 
 const triangle = [at(0, 0), at(4, 0), at(0, 4)]
 
@@ -62,4 +63,37 @@ test "of longer walks, just the convex ones are accepted" (cells: [Cell]) {
 test "the corners come back counterclockwise, without those along an edge" {
   clockwise = Polygon.new([at(0, 0), at(0, 4), at(2, 2), at(4, 0)])
   expect "{clockwise.corners()}" == "[(0, 0), (4, 0), (0, 4)]"
+}
+
+test "a line across a polygon makes new corners" {
+  part = Polygon.new(triangle).left_part(Line { from: at(0, 0), to: at(2, 1) })
+  expect "{part.corners()}" == "[(0, 0), (8/3, 4/3), (0, 4)]"
+}
+
+test "a line along an edge leaves a segment, which can be cut down to a point" {
+  segment = Polygon.new(triangle).left_part(Line.horizontal(0).reversed())
+  expect "{segment.corners()}" == "[(0, 0), (4, 0)]"
+  expect segment.contains(at(4, 0)) and not segment.contains(at(5, 0))
+  expect "{segment.left_part(Line.vertical(0)).corners()}" == "[(0, 0)]"
+}
+
+test "any run of cuts keeps just what's to the left of them all" (cuts: [(Cell, Cell)]) {
+  var polygon = Polygon.new([at(1, 0), at(4, 0), at(4, 3), at(2, 4), at(0, 2)])
+  grid = List.filled_by(49, cell => at(cell % 7 - 1, cell / 7 - 1))
+  var inside = grid.filter(point => polygon.contains(point))
+
+  // Each line starts from a point that's still inside, so it meets the polygon.
+  for ((pick_a, pick_b), (x, y)) in cuts {
+    from = inside[(5 * pick_a + pick_b) % inside.size]
+    if from == at(x, y) { continue }
+    line = Line { from, to: at(x, y) }
+    (left, right) = (polygon.left_part(line), polygon.left_part(line.reversed()))
+    corners = left.corners()
+    expect is_split(polygon.corners(), line, corners, right.corners())
+
+    inside.retain(point => plain_side(line, point) >= 0)
+    expect grid.filter(point => left.contains(point)) == inside
+    expect grid.filter(point => encloses(corners, point)) == inside
+    polygon = left
+  }
 }
