@@ -14,6 +14,10 @@ pub type Layout = scattered | crowded | collinear | parabola | mostly_repeated |
 
 pub fn at(x: Int, y: Int) -> Point { Point { x, y } }
 
+pub fn box(low: Int, high: Int) -> List<Point> {
+  [at(low, low), at(high, low), at(high, high), at(low, high)]
+}
+
 pub fn on_grid(cells: [Cell]) -> List<Point> { cells.map(((x, y)) => at(x, y)) }
 
 pub fn Layout.points(self, count: Size, edit rng: Rng) -> List<Point> {

@@ -1,0 +1,70 @@
+import halves { Cut, Line, Member, Outside, Point, Region }
+import random
+
+import ./helpers { Cell, Layout, at, box, is_halved, on_grid, plain_side }
+import ./shapes { encloses, is_split }
+
+// Checks one cut against the spec's words.
+pub fn check_cut(region: Region, cut: Cut) {
+  check_kind(region.red, cut.line, cut.left.red, cut.right.red)
+  check_kind(region.blue, cut.line, cut.left.blue, cut.right.blue)
+  expect is_split(region.corners(), cut.line, cut.left.corners(), cut.right.corners())
+  for part in [cut.left, cut.right] {
+    corners = part.corners()
+    expect (part.red + part.blue).all(member => encloses(corners, member.point))
+  }
+}
+
+fn check_kind(members: [Member], line: Line, left: [Member], right: [Member]) {
+  expect is_halved(members.map(member => member.point), line)
+  expect (left.size - right.size).abs() <= 1
+  expect (left + right).sorted_by(m => m.index) == members.sorted_by(m => m.index)
+
+  on_line = (left + right).filter(member => plain_side(line, member.point) == 0)
+  expect on_line.map(member => (member.point.x, member.point.y, member.index)).is_sorted()
+}
+
+test "two clusters are cut by one slanted line" {
+  red = [at(1, 1), at(2, 3), at(3, 1)]
+  blue = [at(7, 5), at(8, 8), at(9, 5)]
+  cut = Region.new(red, blue, box(0, 10)).cut()
+  expect cut.line == Line { from: at(1, 1), to: at(7, 5) }
+  expect cut.left.red.map(member => member.index) == [0, 1]
+  expect cut.left.blue.map(member => member.index) == [1]
+  expect "{cut.left.corners()}" == "[(10, 7), (10, 10), (0, 10), (0, 1/3)]"
+}
+
+test "a point outside the boundary is refused, and one on it isn't" {
+  expect Region.new([at(0, 0), at(5, 2)], [], box(0, 4)) fails Outside { kind: :red, index: 1 }
+  expect Region.new([at(4, 2)], [at(2, -1)], box(0, 4)) fails Outside { kind: :blue, index: 0 }
+  expect Region.new([], [], [at(0, 0), at(1, 1)]) fails :no_area
+}
+
+test "two points on one edge leave a side with no area" {
+  cut = Region.new([at(1, 0)], [at(3, 0)], box(0, 4)).cut()
+  expect "{cut.right.corners()}" == "[(0, 0), (4, 0)]"
+  expect cut.left.red.size == 1 and cut.right.blue.size == 1
+}
+
+test "repeated and collinear points are cut evenly" (red: [Cell], blue: [Cell]) {
+  region = Region.new(on_grid(red), on_grid(blue), box(0, 4))
+  check_cut(region, region.cut())
+}
+
+test "points with any coordinates are cut evenly" (red: [Point], blue: [Point]) {
+  region = Region.new(red, blue, box(Int.min_value(), Int.max_value()))
+  check_cut(region, region.cut())
+}
+
+test "the order of the input changes only the indexes" {
+  var rng = random.new(each(0..3))
+  var red = each(Layout.all).points(60, edit rng), blue = each(Layout.all).points(41, edit rng)
+  boundary = box(Int.min_value(), Int.max_value())
+  first = Region.new(red, blue, boundary).cut()
+  rng.shuffle(edit red)
+  rng.shuffle(edit blue)
+  second = Region.new(red, blue, boundary).cut()
+  expect first.line == second.line
+  expect first.left.red.map(m => m.point) == second.left.red.map(m => m.point)
+  expect first.left.blue.map(m => m.point) == second.left.blue.map(m => m.point)
+}
