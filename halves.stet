@@ -25,11 +25,23 @@ pub type Region { shape: Polygon, pub readonly red: List<Member>, pub readonly b
 // A line, and the parts of a region that are on its left and its right.
 pub data Cut { line: Line, left: Region, right: Region }
 
+// A region that's left whole, or a line with a tree for its left side and one for its right.
+pub type Tree = leaf(Region) | fork(Line, Tree, Tree)
+
 // The point at this index, in the list of this kind, is outside the boundary.
 pub data Outside { kind: Kind, index: Size }
 
 Outside is Shown {
   fn text(self) -> Text { "{@kind.name} point {@index} is outside the boundary" }
+}
+
+// Halving can only make 1, 2, 4, 8 or another power of two of regions with even loads.
+pub data BadRegionCount { count: Int }
+
+BadRegionCount is Shown {
+  fn text(self) -> Text {
+    "can't make {@count} even regions, since that isn't a power of two"
+  }
 }
 
 // Returns a line that leaves at most half of each set strictly on either side. There always is one.
@@ -65,6 +77,31 @@ pub fn Region.cut(self) -> Cut {
     line,
     left: Region { shape: @shape.left_part(line), red: red.left, blue: blue.left },
     right: Region { shape: @shape.left_part(line.reversed()), red: red.right, blue: blue.right },
+  }
+}
+
+// Cuts the region, and then its parts, until there are this many regions. The count has to be a
+// power of two. If it's more than there are points, some regions have no members.
+pub fn Region.divide(self, count: Int) -> Tree fails BadRegionCount {
+  if not is_power_of_two(count) { fail BadRegionCount { count } }
+
+  cut_into(self, count)
+}
+
+fn is_power_of_two(count: Int) -> Bool { count > 0 and (count & (count - 1)) == 0 }
+
+fn cut_into(take region: Region, count: Int) -> Tree {
+  if count <= 1 { return :leaf(region) }
+
+  Cut { line, left, right } = region.cut()
+  :fork(line, cut_into(left, count / 2), cut_into(right, count / 2))
+}
+
+// Returns the regions at the tree's leaves, with each cut's left side before its right.
+pub fn Tree.regions(self) -> List<Region> {
+  match self {
+    :leaf(region) => [region]
+    :fork(_, left, right) => left.regions() + right.regions()
   }
 }
 
