@@ -3,6 +3,7 @@
 
 pub module
 
+import ./cutting/choice { choose_line }
 import ./cutting/members { enroll, share_out }
 import ./cutting/search
 import ./geometry/crossing
@@ -103,10 +104,4 @@ pub fn Tree.regions(self) -> List<Region> {
     :leaf(region) => [region]
     :fork(_, left, right) => left.regions() + right.regions()
   }
-}
-
-// Returns a line that halves both sets and meets the shape.
-fn choose_line(shape: Polygon, red: [Point], blue: [Point]) -> Line {
-  // A halving line has a point on it or on each side, so it can't miss a shape that holds any.
-  if red.is_empty() and blue.is_empty() { shape.edges[0] } else { search.halving_line(red, blue) }
 }

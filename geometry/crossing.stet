@@ -3,7 +3,7 @@
 import big { Integer }
 
 import ./fraction { Fraction }
-import ./line { Line }
+import ./line { Line, Point }
 
 // The point (x / scale, y / scale), with a positive scale. It isn't reduced, which would take far
 // longer than anything else that's done with it.
@@ -42,6 +42,13 @@ pub fn Crossing.new(first: Line, second: Line) -> Crossing {
 pub fn Crossing.is_right_of(self, line: Line) -> Bool {
   equation = Equation.new(line)
   equation.a.mul(@x).add(equation.b.mul(@y)).add(equation.c.mul(@scale)).sign() < 0
+}
+
+// This is only for a polygon's corner, which can't be beyond the integer corners of its boundary.
+pub fn Crossing.rounded(self, rounding: Round) -> Point {
+  x = @x.div_rounded(@scale, rounding)?.to_int() else panic("a corner is within Int's range")
+  y = @y.div_rounded(@scale, rounding)?.to_int() else panic("a corner is within Int's range")
+  Point { x, y }
 }
 
 pub fn Crossing.corner(self) -> Corner {

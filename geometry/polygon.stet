@@ -8,6 +8,9 @@ import ./line { Line, Point }
 // a polygon that has been cut down to a segment or a point be treated like any other.
 pub type Polygon { pub readonly edges: List<Line> }
 
+// An upright rectangle, given by its southwest and northeast corners.
+pub data Bounds { low: Point, high: Point }
+
 pub type BadBoundary = no_area | not_convex
 
 BadBoundary is Shown {
@@ -65,6 +68,19 @@ pub fn Polygon.corners(self) -> List<Corner> {
   corners.dedup()
   if corners.size > 1 and corners.first() == corners.last() { _ = corners.pop() }
   corners
+}
+
+// Returns the smallest rectangle with integer corners that holds the polygon.
+pub fn Polygon.bounds(self) -> Bounds {
+  crossings = @crossings()
+  var low = crossings[0].rounded(:floor), high = crossings[0].rounded(:ceiling)
+  for crossing in crossings[1..] {
+    (down, up) = (crossing.rounded(:floor), crossing.rounded(:ceiling))
+    low = Point { x: min(low.x, down.x), y: min(low.y, down.y) }
+    high = Point { x: max(high.x, up.x), y: max(high.y, up.y) }
+  }
+
+  Bounds { low, high }
 }
 
 // Returns the part that's on a line or to its left. The line has to meet the polygon.

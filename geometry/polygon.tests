@@ -97,3 +97,11 @@ test "any run of cuts keeps just what's to the left of them all" (cuts: [(Cell, 
     polygon = left
   }
 }
+
+test "bounds are rounded outward" {
+  tip = Polygon.new(triangle).left_part(Line { from: at(0, 1), to: at(4, -1) }.reversed())
+  expect tip.bounds() == Bounds { low: at(0, 0), high: at(2, 1) }
+
+  sliver = Polygon.new([at(-9, -1), at(0, -5), at(0, -2)]).left_part(Line.vertical(-4))
+  expect sliver.bounds() == Bounds { low: at(-9, -4), high: at(-4, -1) }
+}

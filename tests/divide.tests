@@ -73,3 +73,30 @@ test "a count that isn't a power of two is refused" {
   count = each(Int.min_value(), -2, 0, 3, 6, Int.max_value())
   expect Region.new([], [], box(0, 4)).divide(count) fails BadRegionCount { .. }
 }
+
+fn outlines(tree: Tree) -> List<Text> {
+  tree.regions().map(region => region.corners().map(corner => "{corner}").sorted().join(" "))
+}
+
+test "one kind or none is divided into squares, and not into strips" {
+  red = if each(true, false) { [at(1, 1), at(7, 1), at(7, 7), at(1, 7)] } else { List<Point>() }
+  expect outlines(Region.new(red, [], box(0, 8)).divide(4)) == [
+    "(0, 4) (0, 8) (4, 4) (4, 8)",
+    "(0, 0) (0, 4) (4, 0) (4, 4)",
+    "(4, 4) (4, 8) (8, 4) (8, 8)",
+    "(4, 0) (4, 4) (8, 0) (8, 4)",
+  ]
+}
+
+test "points that alternate along the border are cut across it" {
+  tree = Region.new([at(0, 1), at(0, 5)], [at(0, 3), at(0, 7)], box(0, 8)).divide(2)
+  expect outlines(tree) == ["(0, 4) (0, 8) (8, 4) (8, 8)", "(0, 0) (0, 4) (8, 0) (8, 4)"]
+}
+
+test "scattered points leave every region some area, down to one of each kind" {
+  var rng = random.new(each(0..20))
+  red = Layout.scattered.points(each(16, 17, 23), edit rng)
+  blue = Layout.scattered.points(each(16, 19), edit rng)
+  regions = Region.new(red, blue, box(-1, 1_000_000)).divide(16).regions()
+  expect regions.all(region => region.corners().size >= 3)
+}

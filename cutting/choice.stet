@@ -1,0 +1,32 @@
+// Chooses a region's cut, among the lines that halve both kinds.
+
+import ../geometry/line { Line, Point }
+import ../geometry/polygon { Bounds, Polygon }
+import ./axis { Axis, Span }
+import ./search
+
+// Returns a line that halves both sets and meets the shape, which has to hold them. It prefers a
+// square cut across the shape's longer side, since that keeps regions from growing long and thin.
+pub fn choose_line(shape: Polygon, red: [Point], blue: [Point]) -> Line {
+  bounds = shape.bounds()
+  axes = if length(bounds, :x) >= length(bounds, :y) { [Axis.x, :y] } else { [Axis.y, :x] }
+  for axis in axes {
+    if square_cut(bounds, axis, red, blue) is some(line) { return line }
+  }
+
+  // A halving line has a point on it or on each side, so it can't miss a shape that holds any.
+  if red.is_empty() and blue.is_empty() { shape.edges[0] } else { search.halving_line(red, blue) }
+}
+
+fn length(bounds: Bounds, axis: Axis) -> i128 {
+  i128(axis.coordinate(bounds.high)) - axis.coordinate(bounds.low)
+}
+
+// Returns a line across an axis that halves both sets, and has some of the shape on either side.
+fn square_cut(bounds: Bounds, axis: Axis, red: [Point], blue: [Point]) -> Line? {
+  if length(bounds, axis) < 2 { return none }
+
+  inside = Span { low: axis.coordinate(bounds.low) + 1, high: axis.coordinate(bounds.high) - 1 }
+  span = try inside.overlap(try axis.halving_span(red, blue))
+  axis.line_at(span.middle())
+}
