@@ -46,7 +46,11 @@ BadRegionCount is Shown {
 }
 
 // Returns a line that leaves at most half of each set strictly on either side. There always is one.
-pub fn halving_line(red: [Point], blue: [Point]) -> Line { search.halving_line(red, blue) }
+pub fn halving_line(red: [Point], blue: [Point]) -> Line {
+  claim result.halves(red) and result.halves(blue)
+
+  search.halving_line(red, blue)
+}
 
 // Returns the whole of a convex boundary, with every point as a member. The boundary's corners may
 // go either way around, and the points may be on its border.
@@ -95,6 +99,8 @@ fn cut_into(take region: Region, count: Int) -> Tree {
   if count <= 1 { return :leaf(region) }
 
   Cut { line, left, right } = region.cut()
+
+  // allow(may-not-terminate): the count halves at each level, so there are at most 62.
   :fork(line, cut_into(left, count / 2), cut_into(right, count / 2))
 }
 

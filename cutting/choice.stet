@@ -8,10 +8,14 @@ import ./search
 // Returns a line that halves both sets and meets the shape, which has to hold them. It prefers a
 // square cut across the shape's longer side, since that keeps regions from growing long and thin.
 pub fn choose_line(shape: Polygon, red: [Point], blue: [Point]) -> Line {
+  claim result.halves(red) and result.halves(blue)
+
   bounds = shape.bounds()
   axes = if length(bounds, :x) >= length(bounds, :y) { [Axis.x, :y] } else { [Axis.y, :x] }
   for axis in axes {
-    if square_cut(bounds, axis, red, blue) is some(line) { return line }
+    if square_cut(bounds, axis, red, blue) is some(line) {
+      return search.confirmed(line, red, blue)
+    }
   }
 
   // A halving line has a point on it or on each side, so it can't miss a shape that holds any.

@@ -30,16 +30,27 @@ type Placing = right | same | left | crosses(Line)
 
 // Returns a line that leaves at most half of each set strictly on either side.
 pub fn halving_line(red: [Point], blue: [Point]) -> Line {
+  claim result.halves(red) and result.halves(blue)
+
   line = match Axis.x.halving_span(red, blue) {
     some(span) => Line.vertical(span.middle())
     none => line_through_medians(red, blue)
   }
+
+  confirmed(line, red, blue)
+}
+
+// Nothing is proved about how a line is found, so each one is counted before it's used.
+pub fn confirmed(line: Line, red: [Point], blue: [Point]) -> Line {
+  claim result.halves(red) and result.halves(blue)
 
   if not halves(line, red) or not halves(line, blue) { panic("the search missed the halving line") }
   line
 }
 
 fn halves(line: Line, points: [Point]) -> Bool {
+  claim result == line.halves(points)
+
   2 * points.count(point => line.side_of(point) == :left) <= points.size
     and 2 * points.count(point => line.side_of(point) == :right) <= points.size
 }

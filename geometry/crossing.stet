@@ -3,7 +3,7 @@
 import big { Integer }
 
 import ./fraction { Fraction }
-import ./line { Line, Point }
+import ./line { Line, Point, cross }
 
 // The point (x / scale, y / scale), with a positive scale. It isn't reduced, which would take far
 // longer than anything else that's done with it.
@@ -23,7 +23,7 @@ fn Equation.new(line: Line) -> Equation {
   Equation {
     a: Integer.from_i128(i128(line.from.y) - line.to.y),
     b: Integer.from_i128(i128(line.to.x) - line.from.x),
-    c: Integer.from_i128(i128(line.from.x) * line.to.y - i128(line.from.y) * line.to.x),
+    c: Integer.from_i128(cross(line.from, line.to)),
   }
 }
 

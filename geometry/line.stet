@@ -19,18 +19,29 @@ pub fn Line.vertical(x: Int) -> Line { Line { from: Point { x, y: 0 }, to: Point
 pub fn Line.horizontal(y: Int) -> Line { Line { from: Point { x: 0, y }, to: Point { x: 1, y } } }
 
 // Returns the same line facing the other way, so that its left and right change places.
-pub fn Line.reversed(self) -> Line { Line { from: @to, to: @from } }
+pub fn Line.reversed(self) -> Line {
+  claim every point: Point { result.offset(point) == -@offset(point) }
 
-pub fn Line.side_of(self, point: Point) -> Side { @side_of_step(@from, point) }
+  Line { from: @to, to: @from }
+}
+
+pub fn Line.side_of(self, point: Point) -> Side {
+  claim is_side_for(result, @offset(point))
+
+  @side_of_step(@from, point)
+}
 
 // Says whether a step from start to end moves toward this line's left or its right. A step that's
 // parallel to the line, or goes nowhere, gives :on.
 pub inline fn Line.side_of_step(self, start: Point, end: Point) -> Side {
+  claim is_side_for(result, @drift(start, end))
+  claim never panics
+
   if @to.x.checked_sub(@from.x) is some(line_x)
       and @to.y.checked_sub(@from.y) is some(line_y)
       and end.x.checked_sub(start.x) is some(step_x)
       and end.y.checked_sub(start.y) is some(step_y) {
-    return side_by_sign(i128(line_x) * step_y - i128(line_y) * step_x)
+    return side_by_sign(cross(Point { x: line_x, y: line_y }, Point { x: step_x, y: step_y }))
   }
 
   @side_of_long_step(start, end)
@@ -39,6 +50,8 @@ pub inline fn Line.side_of_step(self, start: Point, end: Point) -> Side {
 // The same, where a difference of two coordinates doesn't fit in an Int. Multiplied out, the cross
 // product has four terms. Each fits in an i128 but their sum may not, so it's added up in quarters.
 fn Line.side_of_long_step(self, start: Point, end: Point) -> Side {
+  claim is_side_for(result, @drift(start, end))
+
   (a, b, c, d) = (cross(@to, end), cross(start, @to), cross(end, @from), cross(@from, start))
   quarters = a / 4 + b / 4 + c / 4 + d / 4
   remainders = a % 4 + b % 4 + c % 4 + d % 4
@@ -47,8 +60,40 @@ fn Line.side_of_long_step(self, start: Point, end: Point) -> Side {
   side_by_sign(if -4 < quarters < 4 { 4 * quarters + remainders } else { quarters })
 }
 
-fn cross(a: Point, b: Point) -> i128 { i128(a.x) * b.y - i128(a.y) * b.x }
+pub fn cross(a: Point, b: Point) -> i128 {
+  claim result == a.x * b.y - a.y * b.x and result > i128.min_value()
+  claim never panics
+
+  product(a.x, b.y) - product(a.y, b.x)
+}
+
+fn product(a: Int, b: Int) -> i128 {
+  claim result == a * b and -(1 << 126) < result <= 1 << 126
+  claim never panics
+
+  i128(a) * b
+}
 
 fn side_by_sign(cross_product: i128) -> Side {
   if cross_product > 0 { :left } else if cross_product < 0 { :right } else { :on }
+}
+
+// The claims of the whole package are written in these terms, whose arithmetic has no limit.
+
+// How far a step moves toward the line's left, times the distance between the line's two points.
+pub spec fn Line.drift(self, start: Point, end: Point) -> Int {
+  (@to.x - @from.x) * (end.y - start.y) - (@to.y - @from.y) * (end.x - start.x)
+}
+
+// This is positive for a point to the left of the line, and negative for one to the right.
+pub spec fn Line.offset(self, point: Point) -> Int { @drift(@from, point) }
+
+pub spec fn is_side_for(side: Side, offset: Int) -> Bool {
+  (side == :left) == (offset > 0) and (side == :right) == (offset < 0)
+}
+
+// At most half of the points are strictly on either side.
+pub spec fn Line.halves(self, points: [Point]) -> Bool {
+  2 * points.count(point => @offset(point) > 0) <= points.size
+    and 2 * points.count(point => @offset(point) < 0) <= points.size
 }
