@@ -4,7 +4,7 @@
 pub module
 
 import ./cutting/choice { choose_line }
-import ./cutting/members { enroll, share_out }
+import ./cutting/members { enroll, is_in_order, is_roll_of, share_out, splits_ties_in_order }
 import ./cutting/search
 import ./geometry/crossing
 import ./geometry/fraction
@@ -22,6 +22,9 @@ pub type BadBoundary = polygon.BadBoundary
 
 // A convex region, and the points that belong to it, in order of x, then y, then index.
 pub type Region { shape: Polygon, pub readonly red: List<Member>, pub readonly blue: List<Member> }
+  claim every member in @red { @shape.holds(member.point) }
+  claim every member in @blue { @shape.holds(member.point) }
+  claim is_in_order(@red) and is_in_order(@blue)
 
 // A line, and the parts of a region that are on its left and its right.
 pub data Cut { line: Line, left: Region, right: Region }
@@ -56,6 +59,10 @@ pub fn halving_line(red: [Point], blue: [Point]) -> Line {
 // go either way around, and the points may be on its border.
 pub fn Region.new(red: [Point], blue: [Point], boundary: [Point]) -> Region
     fails BadBoundary | Outside {
+  claim if succeeds {
+    is_roll_of(red, result.red) and is_roll_of(blue, result.blue)
+  }
+
   shape = Polygon.new(boundary)
   if red.find_where(point => not shape.contains(point)) is some(index) {
     fail Outside { kind: :red, index }
@@ -72,10 +79,24 @@ pub fn Region.new(red: [Point], blue: [Point], boundary: [Point]) -> Region
 pub fn Region.corners(self) -> List<Corner> { @shape.corners() }
 
 // Returns true if any point, whether or not it's a member, is inside or on the border.
-pub fn Region.contains(self, point: Point) -> Bool { @shape.contains(point) }
+pub fn Region.contains(self, point: Point) -> Bool {
+  claim if (@red + @blue).any(member => member.point == point) { result }
+
+  @shape.contains(point)
+}
 
 // Cuts the region in two, so that each side gets half of each kind, to within one.
 pub fn Region.cut(self) -> Cut {
+  claim result.line.halves(@red.map(member => member.point))
+  claim result.line.halves(@blue.map(member => member.point))
+  claim is_permutation(result.left.red + result.right.red, @red)
+  claim is_permutation(result.left.blue + result.right.blue, @blue)
+  claim is_fair(result.line, result.left.red, result.right.red)
+  claim is_fair(result.line, result.left.blue, result.right.blue)
+  claim result.left.red.size == (@red.size + 1) / 2 and result.left.blue.size == @blue.size / 2
+  claim splits_ties_in_order(result.line, result.left.red, result.right.red)
+  claim splits_ties_in_order(result.line, result.left.blue, result.right.blue)
+
   line = choose_line(@shape, @red.map(member => member.point), @blue.map(member => member.point))
   (red, blue) = (share_out(@red, :red, line), share_out(@blue, :blue, line))
   Cut {
@@ -110,4 +131,13 @@ pub fn Tree.regions(self) -> List<Region> {
     :leaf(region) => [region]
     :fork(_, left, right) => left.regions() + right.regions()
   }
+}
+
+// The rest of this file defines the terms that the claims use.
+
+// The sides' counts differ by at most one, and no member is strictly on the wrong side.
+pub spec fn is_fair(line: Line, left: [Member], right: [Member]) -> Bool {
+  -1 <= left.size - right.size <= 1
+    and (every member in left { line.offset(member.point) >= 0 })
+    and (every member in right { line.offset(member.point) <= 0 })
 }

@@ -59,6 +59,8 @@ fn is_rising(step: Line) -> Bool { (step.from.x, step.from.y) < (step.to.x, step
 
 // Returns true if the point is inside or on the border.
 pub fn Polygon.contains(self, point: Point) -> Bool {
+  claim result == @holds(point)
+
   @edges.all(edge => edge.side_of(point) != :right)
 }
 
@@ -85,11 +87,17 @@ pub fn Polygon.bounds(self) -> Bounds {
 
 // Returns the part that's on a line or to its left. The line has to meet the polygon.
 pub fn Polygon.left_part(self, line: Line) -> Polygon {
+  claim every point: Point {
+    if @holds(point) and line.offset(point) >= 0 { result.holds(point) }
+  }
+
   is_cut_off = @crossings().map(crossing => crossing.is_right_of(line))
   if not is_cut_off.has(false) { panic("the line misses the polygon") }
 
   var edges = List<Line>()
   for at, edge in @edges {
+    invariant every kept in edges { kept == line or @edges.has(kept) }
+
     (loses_start, loses_end) = (is_cut_off[at], is_cut_off[(at + 1) % @edges.size])
     if not (loses_start and loses_end) { edges.push(edge) }
     if loses_end and not loses_start { edges.push(line) }
@@ -102,4 +110,8 @@ pub fn Polygon.left_part(self, line: Line) -> Polygon {
 fn Polygon.crossings(self) -> List<Crossing> {
   count = @edges.size
   List.filled_by(count, at => Crossing.new(@edges[(at + count - 1) % count], @edges[at]))
+}
+
+pub spec fn Polygon.holds(self, point: Point) -> Bool {
+  every edge in @edges { edge.offset(point) >= 0 }
 }
