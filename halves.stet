@@ -109,14 +109,32 @@ pub fn Region.cut(self) -> Cut {
 // Cuts the region, and then its parts, until there are this many regions. The count has to be a
 // power of two. If it's more than there are points, some regions have no members.
 pub fn Region.divide(self, count: Int) -> Tree fails BadRegionCount {
+  claim fails == not halves_to_one(count)
+  claim if succeeds { result.divides(self, count) }
+
   if not is_power_of_two(count) { fail BadRegionCount { count } }
 
   cut_into(self, count)
 }
 
-fn is_power_of_two(count: Int) -> Bool { count > 0 and (count & (count - 1)) == 0 }
+fn is_power_of_two(count: Int) -> Bool {
+  claim result == halves_to_one(count)
+
+  var rest = count
+  while rest > 1 and rest % 2 == 0 {
+    invariant halves_to_one(rest) == halves_to_one(count)
+
+    rest /= 2
+  }
+
+  rest == 1
+}
 
 fn cut_into(take region: Region, count: Int) -> Tree {
+  proved require halves_to_one(count)
+
+  claim result.divides(old region, count)
+
   if count <= 1 { return :leaf(region) }
 
   Cut { line, left, right } = region.cut()
@@ -127,6 +145,8 @@ fn cut_into(take region: Region, count: Int) -> Tree {
 
 // Returns the regions at the tree's leaves, with each cut's left side before its right.
 pub fn Tree.regions(self) -> List<Region> {
+  claim identical(result, @leaves())
+
   match self {
     :leaf(region) => [region]
     :fork(_, left, right) => left.regions() + right.regions()
@@ -140,4 +160,43 @@ pub spec fn is_fair(line: Line, left: [Member], right: [Member]) -> Bool {
   -1 <= left.size - right.size <= 1
     and (every member in left { line.offset(member.point) >= 0 })
     and (every member in right { line.offset(member.point) <= 0 })
+}
+
+pub spec fn halves_to_one(count: Int) -> Bool {
+  if count <= 1 { count == 1 } else { count % 2 == 0 and halves_to_one(count / 2) }
+}
+
+pub spec fn Tree.leaves(self) -> [Region] {
+  match self {
+    :leaf(region) => [region]
+    :fork(_, left, right) => left.leaves() + right.leaves()
+  }
+}
+
+pub spec fn Tree.red(self) -> [Member] { @leaves().flat_map(region => region.red) }
+
+pub spec fn Tree.blue(self) -> [Member] { @leaves().flat_map(region => region.blue) }
+
+pub spec fn Tree.has_fair_cuts(self) -> Bool {
+  match self {
+    :leaf(_) => true
+    :fork(line, left, right) => is_fair(line, left.red(), right.red())
+      and is_fair(line, left.blue(), right.blue())
+      and left.has_fair_cuts()
+      and right.has_fair_cuts()
+  }
+}
+
+// The load is the total divided by the count, rounded up or down.
+pub spec fn is_even_share(load: Int, total: Int, count: Int) -> Bool {
+  (load - 1) * count < total < (load + 1) * count
+}
+
+pub spec fn Tree.divides(self, whole: Region, count: Int) -> Bool {
+  @leaves().size == count
+    and is_permutation(@red(), whole.red)
+    and is_permutation(@blue(), whole.blue)
+    and @has_fair_cuts()
+    and (every region in @leaves() { is_even_share(region.red.size, whole.red.size, count) })
+    and (every region in @leaves() { is_even_share(region.blue.size, whole.blue.size, count) })
 }
