@@ -14,3 +14,14 @@
 5. Collinear and repeated points are assigned by a fixed rule, and never break the balance.
 6. The regions are convex, and cover the boundary with no gap and no overlap.
 7. Any points inside a convex boundary can be cut, however large their coordinates are.
+
+## Other rules that a user would notice
+- The same points always get the same cuts. Reordering the input changes only the indexes.
+- The regions' totals of both kinds together also differ by at most one.
+- Where several lines would do, a region is cut by a vertical or horizontal one at a whole number,
+  if there's one that passes through it. One across its longer side comes first.
+- With more regions than points, the cutting goes on, and some regions have no members. An empty
+  region that no such square line passes through is cut along an edge.
+- A region lists its members in order of x, then y, then index. Its corners may start at any one.
+- A boundary may repeat a corner straight away, end where it began, or have corners along an edge.
+- If several points are outside the boundary, the failure names the first, and red before blue.
