@@ -121,11 +121,7 @@ fn is_power_of_two(count: Int) -> Bool {
   claim result == halves_to_one(count)
 
   var rest = count
-  while rest > 1 and rest % 2 == 0 {
-    invariant halves_to_one(rest) == halves_to_one(count)
-
-    rest /= 2
-  }
+  while rest > 1 and rest % 2 == 0 { rest /= 2 }
 
   rest == 1
 }

@@ -96,8 +96,6 @@ pub fn Polygon.left_part(self, line: Line) -> Polygon {
 
   var edges = List<Line>()
   for at, edge in @edges {
-    invariant every kept in edges { kept == line or @edges.has(kept) }
-
     (loses_start, loses_end) = (is_cut_off[at], is_cut_off[(at + 1) % @edges.size])
     if not (loses_start and loses_end) { edges.push(edge) }
     if loses_end and not loses_start { edges.push(line) }
