@@ -63,6 +63,14 @@ pub fn Region.new(red: [Point], blue: [Point], boundary: [Point]) -> Region
     is_roll_of(red, result.red) and is_roll_of(blue, result.blue)
   }
 
+  // It refuses the first point that's outside, red before blue, and no other.
+  claim if Polygon.new(boundary) returns shape {
+    match first_outside(shape, red, blue) {
+      some(outside) => fails Outside(named) and named == outside
+      none => succeeds and identical(result.shape, shape)
+    }
+  }
+
   shape = Polygon.new(boundary)
   if red.find_where(point => not shape.contains(point)) is some(index) {
     fail Outside { kind: :red, index }
@@ -150,6 +158,14 @@ pub fn Tree.regions(self) -> List<Region> {
 }
 
 // The rest of this file defines the terms that the claims use.
+
+spec fn first_outside(shape: Polygon, red: [Point], blue: [Point]) -> Outside? {
+  if red.find_where(point => not shape.holds(point)) is some(index) {
+    return Outside { kind: :red, index }
+  }
+
+  Outside { kind: :blue, index: try blue.find_where(point => not shape.holds(point)) }
+}
 
 // The sides' counts differ by at most one, and no member is strictly on the wrong side.
 pub spec fn is_fair(line: Line, left: [Member], right: [Member]) -> Bool {

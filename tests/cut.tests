@@ -40,6 +40,19 @@ test "a point outside the boundary is refused, and one on it isn't" {
   expect Region.new([], [], [at(0, 0), at(1, 1)]) fails :no_area
 }
 
+test "of several points outside, the first is named, and red before blue" {
+  (inside, outside) = (at(2, 2), at(5, 2))
+  expect Region.new([inside, outside, inside, outside], [outside], box(0, 4)) fails Outside {
+    kind: :red,
+    index: 1,
+  }
+
+  expect Region.new([inside], [inside, outside, outside], box(0, 4)) fails Outside {
+    kind: :blue,
+    index: 1,
+  }
+}
+
 test "two points on one edge leave a side with no area" {
   cut = Region.new([at(1, 0)], [at(3, 0)], box(0, 4)).cut()
   expect "{cut.right.corners()}" == "[(0, 0), (4, 0)]"
