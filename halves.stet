@@ -3,6 +3,8 @@
 
 pub module
 
+part proofs/tree
+
 import ./cutting/choice { choose_line }
 import ./cutting/members { enroll, is_in_order, is_roll_of, share_out, splits_ties_in_order }
 import ./cutting/search
@@ -88,6 +90,7 @@ pub fn Region.corners(self) -> List<Corner> { @shape.corners() }
 
 // Returns true if any point, whether or not it's a member, is inside or on the border.
 pub fn Region.contains(self, point: Point) -> Bool {
+  claim result == @shape.holds(point)
   claim if (@red + @blue).any(member => member.point == point) { result }
 
   @shape.contains(point)
@@ -99,11 +102,8 @@ pub fn Region.cut(self) -> Cut {
   claim result.line.halves(@blue.map(member => member.point))
   claim is_permutation(result.left.red + result.right.red, @red)
   claim is_permutation(result.left.blue + result.right.blue, @blue)
-  claim is_fair(result.line, result.left.red, result.right.red)
-  claim is_fair(result.line, result.left.blue, result.right.blue)
-  claim result.left.red.size == (@red.size + 1) / 2 and result.left.blue.size == @blue.size / 2
-  claim splits_ties_in_order(result.line, result.left.red, result.right.red)
-  claim splits_ties_in_order(result.line, result.left.blue, result.right.blue)
+  claim follows_rule(result.line, :red, result.left.red, result.right.red)
+  claim follows_rule(result.line, :blue, result.left.blue, result.right.blue)
 
   line = choose_line(@shape, @red.map(member => member.point), @blue.map(member => member.point))
   (red, blue) = (share_out(@red, :red, line), share_out(@blue, :blue, line))
@@ -142,9 +142,12 @@ fn cut_into(take region: Region, count: Int) -> Tree {
   if count <= 1 { return :leaf(region) }
 
   Cut { line, left, right } = region.cut()
+  spec cut = Cut { line, left, right }
 
   // allow(may-not-terminate): the count halves at each level, so there are at most 62.
-  :fork(line, cut_into(left, count / 2), cut_into(right, count / 2))
+  (left_tree, right_tree) = (cut_into(left, count / 2), cut_into(right, count / 2))
+  proof fork_divides(region, cut, left_tree, right_tree, count)
+  :fork(line, left_tree, right_tree)
 }
 
 // Returns the regions at the tree's leaves, with each cut's left side before its right.
@@ -189,11 +192,20 @@ pub spec fn Tree.red(self) -> [Member] { @leaves().flat_map(region => region.red
 
 pub spec fn Tree.blue(self) -> [Member] { @leaves().flat_map(region => region.blue) }
 
+// The line halves these members, and they're assigned to its sides by the fixed rule.
+pub spec fn follows_rule(line: Line, kind: Kind, left: [Member], right: [Member]) -> Bool {
+  count = left.size + right.size
+  line.halves((left + right).map(member => member.point))
+    and is_fair(line, left, right)
+    and splits_ties_in_order(line, left, right)
+    and left.size == if kind == :red { (count + 1) / 2 } else { count / 2 }
+}
+
 pub spec fn Tree.has_fair_cuts(self) -> Bool {
   match self {
     :leaf(_) => true
-    :fork(line, left, right) => is_fair(line, left.red(), right.red())
-      and is_fair(line, left.blue(), right.blue())
+    :fork(line, left, right) => follows_rule(line, :red, left.red(), right.red())
+      and follows_rule(line, :blue, left.blue(), right.blue())
       and left.has_fair_cuts()
       and right.has_fair_cuts()
   }
@@ -211,4 +223,7 @@ pub spec fn Tree.divides(self, whole: Region, count: Int) -> Bool {
     and @has_fair_cuts()
     and (every region in @leaves() { is_even_share(region.red.size, whole.red.size, count) })
     and (every region in @leaves() { is_even_share(region.blue.size, whole.blue.size, count) })
+    and (every region in @leaves() { is_even_share(region.load(), whole.load(), count) })
 }
+
+pub spec fn Region.load(self) -> Int { @red.size + @blue.size }

@@ -24,11 +24,13 @@ pub fn divide_points(red: [Point], blue: [Point], boundary: [Point], count: Int)
     }
   }
 
-  // No worker gets two more of either kind than another does.
+  // No worker gets two more of either kind than another does, or of both kinds together.
   claim if succeeds {
     every a in result {
       every b in result {
-        a.red.size <= b.red.size + 1 and a.blue.size <= b.blue.size + 1
+        a.red.size <= b.red.size + 1
+          and a.blue.size <= b.blue.size + 1
+          and a.red.size + a.blue.size <= b.red.size + b.blue.size + 1
       }
     }
   }
