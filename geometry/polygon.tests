@@ -1,4 +1,4 @@
-import ../tests/helpers { Cell, at, on_grid, plain_side }
+import ../tests/helpers { Cell, at, on_grid, plain_side, wider_grid }
 import ../tests/shapes { encloses, is_split }
 
 const triangle = [at(0, 0), at(4, 0), at(0, 4)]
@@ -79,7 +79,7 @@ test "a line along an edge leaves a segment, which can be cut down to a point" {
 
 test "any run of cuts keeps just what's to the left of them all" (cuts: [(Cell, Cell)]) {
   var polygon = Polygon.new([at(1, 0), at(4, 0), at(4, 3), at(2, 4), at(0, 2)])
-  grid = List.filled_by(49, cell => at(cell % 7 - 1, cell / 7 - 1))
+  grid = wider_grid()
   var inside = grid.filter(point => polygon.contains(point))
 
   // Each line starts from a point that's still inside, so it meets the polygon.

@@ -1,7 +1,7 @@
 import halves { Cut, Line, Member, Outside, Point, Region }
 import random
 
-import ./helpers { Cell, Layout, at, box, is_halved, on_grid, plain_side }
+import ./helpers { Cell, Layout, at, box, is_halved, on_grid, plain_side, wider_grid }
 import ./shapes { encloses, is_split }
 
 // Checks one cut against the spec's words.
@@ -9,9 +9,14 @@ pub fn check_cut(region: Region, cut: Cut) {
   check_kind(region.red, cut.line, cut.left.red, cut.right.red)
   check_kind(region.blue, cut.line, cut.left.blue, cut.right.blue)
   expect is_split(region.corners(), cut.line, cut.left.corners(), cut.right.corners())
+
+  // The other part's members, and a grid that reaches past a small boundary, try `contains` on
+  // points that it has to refuse.
+  probes = (region.red + region.blue).map(member => member.point) + wider_grid()
   for part in [cut.left, cut.right] {
     corners = part.corners()
     expect (part.red + part.blue).all(member => encloses(corners, member.point))
+    expect probes.all(point => part.contains(point) == encloses(corners, point))
   }
 }
 
@@ -50,6 +55,13 @@ test "of several points outside, the first is named, and red before blue" {
   expect Region.new([inside], [inside, outside, outside], box(0, 4)) fails Outside {
     kind: :blue,
     index: 1,
+  }
+}
+
+test "a region contains its inside and its border, and nothing else" {
+  region = Region.new([at(1, 1)], [], [at(0, 0), at(0, 4), at(4, 0)])
+  for point in wider_grid() {
+    expect region.contains(point) == (point.x >= 0 and point.y >= 0 and point.x + point.y <= 4)
   }
 }
 

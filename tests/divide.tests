@@ -2,7 +2,7 @@ import halves { BadRegionCount, Member, Point, Region, Tree }
 import random
 
 import ./cut { check_cut }
-import ./helpers { Cell, Layout, at, box, on_grid }
+import ./helpers { Cell, Layout, Step, at, boundary_around, box, on_grid }
 
 type Depth = Int where 0 <= it <= 4
 
@@ -57,6 +57,50 @@ test "every pair of layouts is divided evenly" {
   red = each(Layout.all).points(75, edit rng)
   blue = each(Layout.all).points(42, edit rng)
   check_division(red, blue, box(Int.min_value(), Int.max_value()), 16)
+}
+
+test "any small boundary is divided evenly" (
+  red: [Cell],
+  blue: [Cell],
+  spare: [Cell],
+  start: Step,
+  is_clockwise: Bool,
+  depth: Depth,
+) {
+  boundary = boundary_around(on_grid(red + blue + spare), start, is_clockwise) else return
+  check_division(on_grid(red), on_grid(blue), boundary, 1 << depth)
+}
+
+test "a boundary with any coordinates is divided evenly" (
+  red: [Point],
+  blue: [Point],
+  spare: [Point],
+  start: Step,
+  is_clockwise: Bool,
+  depth: Depth,
+) {
+  boundary = boundary_around(red + blue + spare, start, is_clockwise) else return
+  check_division(red, blue, boundary, 1 << depth)
+}
+
+test "every triangle on a 3 by 3 grid is divided evenly, with points on its corners or with none" {
+  cells = List.filled_by(9, cell => at(cell % 3, cell / 3))
+  for a in 0..9 {
+    for b in a + 1..9 {
+      for c in b + 1..9 {
+        triangle = boundary_around([cells[a], cells[b], cells[c]], 0, c % 2 == 0) else continue
+        check_division(triangle[..2], triangle[1..], triangle, 4)
+        check_division([], [], triangle, 4)
+      }
+    }
+  }
+}
+
+test "every layout is divided evenly inside the tightest boundary around it" {
+  var rng = random.new(2)
+  red = each(Layout.all).points(19, edit rng)
+  blue = Layout.parabola.points(12, edit rng)
+  check_division(red, blue, boundary_around(red + blue, 1, true) else panic("it has area"), 8)
 }
 
 test "one point repeated on a corner of the boundary is still shared evenly" {

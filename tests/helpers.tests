@@ -20,6 +20,40 @@ pub fn box(low: Int, high: Int) -> List<Point> {
 
 pub fn on_grid(cells: [Cell]) -> List<Point> { cells.map(((x, y)) => at(x, y)) }
 
+// Returns every Cell's point, and a ring of others around them.
+pub fn wider_grid() -> List<Point> { List.filled_by(49, cell => at(cell % 7 - 1, cell / 7 - 1)) }
+
+// Returns the corners of the smallest convex shape that holds the points, counterclockwise.
+fn hull(points: [Point]) -> List<Point> {
+  var eastward = points.sorted_by(point => (point.x, point.y))
+  eastward.dedup()
+  left_turns(eastward) + left_turns(eastward.reversed())
+}
+
+// Walks through the points, dropping each at which it doesn't turn left, and then the last.
+fn left_turns(points: [Point]) -> List<Point> {
+  var walk = List<Point>()
+  for point in points {
+    while walk.last_items(2) is [from, to] and plain_side(Line { from, to }, point) <= 0 {
+      _ = walk.pop()
+    }
+
+    walk.push(point)
+  }
+
+  _ = walk.pop()
+  walk
+}
+
+// Returns a slanted boundary that has some of the points on its corners and edges. It may start at
+// any corner and go either way around. It's none if everything is on one line.
+pub fn boundary_around(points: [Point], start: Step, is_clockwise: Bool) -> List<Point>? {
+  corners = hull(points)
+  if corners.size < 3 { return none }
+  turned = corners[start % corners.size..] + corners[..start % corners.size]
+  if is_clockwise { turned.reversed() } else { turned }
+}
+
 pub fn Layout.points(self, count: Size, edit rng: Rng) -> List<Point> {
   List.filled_by(count, _ => {
     (a, b) = (rng.below(1_000_000), rng.below(1_000_000))
