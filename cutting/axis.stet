@@ -1,9 +1,8 @@
 // Finds the vertical or horizontal lines that halve both sets. There often aren't any, but where
 // there are, they make the tidiest cuts.
 
-import sorted
-
 import ../geometry/line { Line, Point }
+import ./selection
 
 pub type Axis = x | y
 
@@ -19,6 +18,10 @@ pub fn Axis.coordinate(self, point: Point) -> Int {
 
 // Returns the line that crosses this axis squarely at a coordinate.
 pub fn Axis.line_at(self, coordinate: Int) -> Line {
+  claim every point: Point {
+    result.offset(point) == if self == :x { coordinate - point.x } else { point.y - coordinate }
+  }
+
   match self {
     :x => Line.vertical(coordinate)
     :y => Line.horizontal(coordinate)
@@ -27,11 +30,17 @@ pub fn Axis.line_at(self, coordinate: Int) -> Line {
 
 // Returns the coordinates at which a line across this axis halves both sets.
 pub fn Axis.halving_span(self, red: [Point], blue: [Point]) -> Span? {
+  claim every at: Int {
+    (result is some(span) and span.has(at)) == (@halves_at(red, at) and @halves_at(blue, at))
+  }
+
   @median_span(red).overlap(@median_span(blue))
 }
 
 // Returns the coordinates that have at most half of the points strictly on either side.
 fn Axis.median_span(self, points: [Point]) -> Span {
+  claim every at: Int { result.has(at) == @halves_at(points, at) }
+
   if points.is_empty() { return Span { low: Int.min_value(), high: Int.max_value() } }
 
   var coordinates = points.map(point => @coordinate(point))
@@ -43,8 +52,16 @@ fn Axis.median_span(self, points: [Point]) -> Span {
 fn nth_least(edit numbers: [Int], n: Size) -> Int {
   require n < numbers.size
 
-  sorted.select_nth(edit numbers, n, (a, b) => a < b)
-  numbers[n]
+  claim is_permutation(numbers, old numbers)
+  claim every at: Int {
+    (at > result) == ((old numbers).count(number => number < at) > n)
+  }
+
+  claim every at: Int {
+    (at < result) == ((old numbers).count(number => number > at) >= numbers.size - n)
+  }
+
+  selection.nth(edit numbers, n, (a, b) => a < b)
 }
 
 pub fn Span.overlap(self, other: Span) -> Span? {
@@ -53,3 +70,11 @@ pub fn Span.overlap(self, other: Span) -> Span? {
 }
 
 pub fn Span.middle(self) -> Int { Int((i128(@low) + @high).floor_div(2)) }
+
+pub spec fn Span.has(self, at: Int) -> Bool { @low <= at <= @high }
+
+// At most half of the points are strictly on either side of this coordinate.
+pub spec fn Axis.halves_at(self, points: [Point], at: Int) -> Bool {
+  2 * points.count(point => @coordinate(point) < at) <= points.size
+    and 2 * points.count(point => @coordinate(point) > at) <= points.size
+}
