@@ -34,6 +34,8 @@ pub fn Axis.halving_span(self, red: [Point], blue: [Point]) -> Span? {
     (result is some(span) and span.has(at)) == (@halves_at(red, at) and @halves_at(blue, at))
   }
 
+  claim if red.is_empty() or blue.is_empty() { result is not none }
+
   @median_span(red).overlap(@median_span(blue))
 }
 
@@ -69,7 +71,11 @@ pub fn Span.overlap(self, other: Span) -> Span? {
   if low <= high { Span { low, high } } else { none }
 }
 
-pub fn Span.middle(self) -> Int { Int((i128(@low) + @high).floor_div(2)) }
+pub fn Span.middle(self) -> Int {
+  claim @has(result)
+
+  Int((i128(@low) + @high).floor_div(2))
+}
 
 pub spec fn Span.has(self, at: Int) -> Bool { @low <= at <= @high }
 
@@ -77,4 +83,19 @@ pub spec fn Span.has(self, at: Int) -> Bool { @low <= at <= @high }
 pub spec fn Axis.halves_at(self, points: [Point], at: Int) -> Bool {
   2 * points.count(point => @coordinate(point) < at) <= points.size
     and 2 * points.count(point => @coordinate(point) > at) <= points.size
+}
+
+pub proof fn line_at_halves(axis: Axis, points: [Point], at: Int) {
+  require axis.halves_at(points, at)
+
+  claim axis.line_at(at).halves(points)
+
+  line = axis.line_at(at)
+  if axis == :x {
+    count_same(points, point => line.offset(point) > 0, point => axis.coordinate(point) < at)
+    count_same(points, point => line.offset(point) < 0, point => axis.coordinate(point) > at)
+  } else {
+    count_same(points, point => line.offset(point) > 0, point => axis.coordinate(point) > at)
+    count_same(points, point => line.offset(point) < 0, point => axis.coordinate(point) < at)
+  }
 }

@@ -2,7 +2,7 @@
 
 import ../geometry/line { Line, Point }
 import ../geometry/polygon { Bounds, Polygon }
-import ./axis { Axis, Span }
+import ./axis { Axis, Span, line_at_halves }
 import ./search
 
 // Returns a line that halves both sets and meets the shape, which has to hold them. It prefers a
@@ -13,9 +13,7 @@ pub fn choose_line(shape: Polygon, red: [Point], blue: [Point]) -> Line {
   bounds = shape.bounds()
   axes = if length(bounds, :x) >= length(bounds, :y) { [Axis.x, :y] } else { [Axis.y, :x] }
   for axis in axes {
-    if square_cut(bounds, axis, red, blue) is some(line) {
-      return search.confirmed(line, red, blue)
-    }
+    if square_cut(bounds, axis, red, blue) is some(line) { return line }
   }
 
   // A halving line has a point on it or on each side, so it can't miss a shape that holds any.
@@ -28,9 +26,14 @@ fn length(bounds: Bounds, axis: Axis) -> i128 {
 
 // Returns a line across an axis that halves both sets, and has some of the shape on either side.
 fn square_cut(bounds: Bounds, axis: Axis, red: [Point], blue: [Point]) -> Line? {
+  claim if result is some(line) { line.halves(red) and line.halves(blue) }
+
   if length(bounds, axis) < 2 { return none }
 
   inside = Span { low: axis.coordinate(bounds.low) + 1, high: axis.coordinate(bounds.high) - 1 }
   span = try inside.overlap(try axis.halving_span(red, blue))
-  axis.line_at(span.middle())
+  at = span.middle()
+  proof line_at_halves(axis, red, at)
+  proof line_at_halves(axis, blue, at)
+  axis.line_at(at)
 }

@@ -10,15 +10,18 @@
 // wedge, until one red point and one blue are left. The cut goes through those two. As in
 // quickselect, the pivots are drawn at random, and the expected time is close to linear.
 
+part proofs/medians, proofs/wedges
+
 import random { Rng }
 import sorted
 
-import ../geometry/line { Line, Point }
+import ../geometry/line { Line, Point, Side, is_side_for }
 import ./axis { Axis }
 
 // The directions that a counterclockwise turn from start to end goes through, which is at most a
 // quarter turn. Red's median is to the right of blue's at the start, and isn't at the end.
 type Wedge { start: Line, end: Line }
+  claim @start.turn_to(@end) > 0
 
 // The points of one set that could be its median, and the median's place among them, counted from
 // the right.
@@ -32,92 +35,147 @@ type Placing = right | same | left | crosses(Line)
 pub fn halving_line(red: [Point], blue: [Point]) -> Line {
   claim result.halves(red) and result.halves(blue)
 
-  line = match Axis.x.halving_span(red, blue) {
-    some(span) => Line.vertical(span.middle())
-    none => line_through_medians(red, blue)
-  }
-
-  confirmed(line, red, blue)
-}
-
-// Nothing is proved about how a line is found, so each one is counted before it's used.
-pub fn confirmed(line: Line, red: [Point], blue: [Point]) -> Line {
-  claim result.halves(red) and result.halves(blue)
-
-  if not halves(line, red) or not halves(line, blue) { panic("the search missed the halving line") }
-  line
-}
-
-fn halves(line: Line, points: [Point]) -> Bool {
-  claim result == line.halves(points)
-
-  2 * points.count(point => line.side_of(point) == :left) <= points.size
-    and 2 * points.count(point => line.side_of(point) == :right) <= points.size
+  span = Axis.x.halving_span(red, blue) else return line_through_medians(red, blue)
+  x = span.middle()
+  proof axis.line_at_halves(:x, red, x)
+  proof axis.line_at_halves(:x, blue, x)
+  Axis.x.line_at(x)
 }
 
 // This is only for sets that no vertical line halves, so neither is empty.
 fn line_through_medians(red_points: [Point], blue_points: [Point]) -> Line {
+  proved require red_points.size > 0 and blue_points.size > 0
+  proved require every x: Int {
+    not (Axis.x.halves_at(red_points, x) and Axis.x.halves_at(blue_points, x))
+  }
+
+  claim result.halves(red_points) and result.halves(blue_points)
+
   // A set of even size has two medians. With red's left one and blue's right one, the cut's own two
   // points are assigned to opposite sides. If one side had both, its next cut might have to follow
   // the same line, and would leave a region with no area.
   var red = Candidates { points: red_points, rank: red_points.size / 2 }
   var blue = Candidates { points: blue_points, rank: (blue_points.size - 1) / 2 }
+  spec all_red = red
+  spec all_blue = blue
 
-  var wedge = first_wedge(edit red, edit blue)
+  proof half_turn_swaps_medians(red, blue)
+  var wedge = first_wedge(red, blue)
   var rng = random.new(0)  // The seed is fixed, so that the same input always gets the same cut.
   while red.points.size > 1 or blue.points.size > 1 {
+    invariant red.stands_for(all_red, wedge) and blue.stands_for(all_blue, wedge)
+    invariant wedge.has_passing(all_red, all_blue)
+
     edit larger = if red.points.size >= blue.points.size { red } else { blue }
     direction = larger.thin_out(wedge, edit rng) else continue
-    if is_red_on_right(edit red, edit blue, direction) {
+    prove red.stands_for(all_red, wedge) and blue.stands_for(all_blue, wedge)
+    proof narrowing(wedge, direction)
+    if is_red_on_right(red, blue, direction) {
       wedge.start = direction
     } else {
       wedge.end = direction
     }
   }
 
+  proof last_two_halve(red, blue, all_red, all_blue, wedge)
   Line { from: red.points[0], to: blue.points[0] }
 }
 
 // Since no vertical line halves both sets, red is on the right when facing north or when facing
 // south, and not both. So the medians pass in one of the two quarter turns that follow.
-fn first_wedge(edit red: Candidates, edit blue: Candidates) -> Wedge {
+fn first_wedge(red: Candidates, blue: Candidates) -> Wedge {
+  proved require is_right_of(red, blue, Line.vertical(0))
+    != is_right_of(red, blue, Line.vertical(0).reversed())
+
+  claim result.has_passing(red, blue)
+
   (north, east) = (Line.vertical(0), Line.horizontal(0))
-  (start, quarter_turn) = if is_red_on_right(edit red, edit blue, north) {
+  (start, quarter_turn) = if is_red_on_right(red, blue, north) {
     (north, east.reversed())
   } else {
     (north.reversed(), east)
   }
 
-  if is_red_on_right(edit red, edit blue, quarter_turn) {
+  if is_red_on_right(red, blue, quarter_turn) {
     Wedge { start: quarter_turn, end: start.reversed() }
   } else {
     Wedge { start, end: quarter_turn }
   }
 }
 
-fn is_red_on_right(edit red: Candidates, edit blue: Candidates, direction: Line) -> Bool {
-  direction.side_of_step(red.median(direction), blue.median(direction)) == :left
+fn is_red_on_right(red: Candidates, blue: Candidates, direction: Line) -> Bool {
+  claim result == is_right_of(red, blue, direction)
+
+  // Finding a median takes several passes and placing one takes one, so only the cheaper is found.
+  if red.points.size <= blue.points.size {
+    blue.side_of_median(direction, red.median(direction)) == :left
+  } else {
+    red.side_of_median(direction, blue.median(direction)) == :right
+  }
 }
 
-fn Candidates.median(edit self, direction: Line) -> Point {
-  sorted.select_nth(edit @points, @rank, (a, b) => direction.side_of_step(a, b) == :left)
-  @points[@rank]
+// Nothing is proved about the library's selection, so it only proposes the median, and a count
+// decides. The slow search after that is never needed unless the library is wrong.
+fn Candidates.median(self, direction: Line) -> Point {
+  claim level(direction, result) == @median_level(direction)
+
+  var points = copy @points
+  sorted.select_nth(edit points, @rank, (a, b) => direction.side_of_step(a, b) == :left)
+  if @side_of_median(direction, points[@rank]) == :on { return points[@rank] }
+
+  proof median_exists(self, direction)
+  @points.first_where(point => @side_of_median(direction, point) == :on)
+    else panic("a point has each rank")
+}
+
+// Says which side of a point the median is on.
+fn Candidates.side_of_median(self, direction: Line, point: Point) -> Side {
+  claim is_side_for(result, @median_level(direction) - level(direction, point))
+
+  var right = 0, left = 0
+  for at, other in @points {
+    invariant right == count_below(@points[..at], direction, level(direction, point))
+    invariant left == count_above(@points[..at], direction, level(direction, point))
+
+    proof drift_is_change_of_level(direction, point, other)
+    side = direction.side_of_step(point, other)
+    right += Int(side == :right)
+    left += Int(side == :left)
+  }
+
+  proof counts_place_median(self, direction, level(direction, point))
+  if right > @rank { :right } else if left >= @points.size - @rank { :left } else { :on }
 }
 
 // Compares every candidate with a random pivot, and drops those that this rules out. Returns a
 // direction strictly inside the wedge in which a random candidate passes the pivot. If none does,
 // at least one candidate has been dropped, so the search always gets somewhere.
 fn Candidates.thin_out(edit self, wedge: Wedge, edit rng: Rng) -> Line? {
+  claim @stands_for(old self, wedge)
+  claim if result is some(direction) { wedge.swaps(direction.from, direction.to) }
+
+  spec before = self
   pivot = @points[rng.below(@points.size)]
   var right = List<Point>(), left = List<Point>(), crossing = List<Point>(), same = 0
-  for point in @points {
+  spec var repeats = List<Point>()
+  for at, point in @points {
+    invariant is_permutation(right + repeats + left + crossing, @points[..at])
+    invariant repeats.size == same
+    invariant every each in right + repeats { wedge.keeps_order(each, pivot) }
+    invariant every each in left + repeats { wedge.keeps_order(pivot, each) }
+
     match wedge.placing(point, pivot) {
       :right => right.push(point)
-      :same => same += 1
+      :same => {
+        same += 1
+        spec repeats = repeats + [point]
+      }
       :left => left.push(point)
       :crosses(_) => crossing.push(point)
     }
   }
+
+  spec groups = Groups { right, repeats, left, crossing }
 
   // Throughout the wedge, the pivot and its repeats have ranks in this range, and each crossing
   // point that's on their right moves them up by one.
@@ -130,6 +188,8 @@ fn Candidates.thin_out(edit self, wedge: Wedge, edit rng: Rng) -> Line? {
     self = Candidates { points: [pivot], rank: 0 }
   }
 
+  proof dropping_keeps_median(before, self, wedge, pivot, groups)
+
   if wedge.placing(try rng.choice(crossing), pivot) is :crosses(direction) {
     direction
   } else {
@@ -138,6 +198,18 @@ fn Candidates.thin_out(edit self, wedge: Wedge, edit rng: Rng) -> Line? {
 }
 
 inline fn Wedge.placing(self, point: Point, pivot: Point) -> Placing {
+  claim if result is :right | :same { @keeps_order(point, pivot) }
+  claim if result is :left | :same { @keeps_order(pivot, point) }
+  claim if result is :crosses(direction) {
+    @swaps(direction.from, direction.to)
+      and ((direction.from, direction.to) == (pivot, point)
+        or (direction.from, direction.to) == (point, pivot))
+  }
+
+  claim if point == pivot { result is :same }
+
+  proof drift_is_change_of_level(@start, pivot, point)
+  proof drift_is_change_of_level(@end, pivot, point)
   match (@start.side_of_step(pivot, point), @end.side_of_step(pivot, point)) {
     (:left, :right) => :crosses(Line { from: pivot, to: point })
     (:right, :left) => :crosses(Line { from: point, to: pivot })

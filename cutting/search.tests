@@ -16,12 +16,6 @@ test "sets that lie apart on one line are cut along it" {
   expect (red[..] + blue).all(point => line.side_of(point) == :on)
 }
 
-test "the check rejects a line with more than half on either side" {
-  points = [at(0, 0), at(1, 0), at(2, 0)]
-  expect halves(Line.vertical(1), points)
-  expect not halves(Line.vertical(0), points) and not halves(Line.vertical(2), points)
-}
-
 test "every two sets of up to three points on a 3 by 3 grid are halved" {
   var sets: List<List<Point>> = [[]]
   for a in 0..9 {

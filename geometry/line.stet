@@ -88,6 +88,9 @@ pub spec fn Line.drift(self, start: Point, end: Point) -> Int {
 // This is positive for a point to the left of the line, and negative for one to the right.
 pub spec fn Line.offset(self, point: Point) -> Int { @drift(@from, point) }
 
+// This is positive if the other line turns left from this one, and zero if they're parallel.
+pub spec fn Line.turn_to(self, other: Line) -> Int { @drift(other.from, other.to) }
+
 pub spec fn is_side_for(side: Side, offset: Int) -> Bool {
   (side == :left) == (offset > 0) and (side == :right) == (offset < 0)
 }

@@ -1,0 +1,246 @@
+// Why dropping candidates and narrowing the wedge never lose the line that halves both sets.
+
+part of search
+
+// Throughout the wedge, the median of these candidates is the median of the whole set.
+spec fn Candidates.stands_for(self, whole: Candidates, wedge: Wedge) -> Bool {
+  every direction: Line {
+    if wedge.has(direction) { @median_level(direction) == whole.median_level(direction) }
+  }
+}
+
+spec fn Wedge.has(self, direction: Line) -> Bool {
+  @start.turn_to(direction) >= 0 and @end.turn_to(direction) <= 0
+}
+
+spec fn Wedge.has_passing(self, red: Candidates, blue: Candidates) -> Bool {
+  is_right_of(red, blue, @start) and not is_right_of(red, blue, @end)
+}
+
+// At both ends of the wedge, a is level with b or to its right.
+spec fn Wedge.keeps_order(self, a: Point, b: Point) -> Bool {
+  level(@start, a) <= level(@start, b) and level(@end, a) <= level(@end, b)
+}
+
+// a is to the right of b at the start, and to its left at the end.
+spec fn Wedge.swaps(self, a: Point, b: Point) -> Bool {
+  level(@start, a) < level(@start, b) and level(@end, a) > level(@end, b)
+}
+
+// Any direction in a wedge is a mix of its two ends, so what both ends agree on holds there too.
+proof fn order_holds_inside(wedge: Wedge, direction: Line, a: Point, b: Point) {
+  require wedge.has(direction), wedge.keeps_order(a, b)
+
+  claim level(direction, a) <= level(direction, b)
+
+  drift_is_change_of_level(wedge.start, a, b)
+  drift_is_change_of_level(wedge.end, a, b)
+  drift_is_change_of_level(direction, a, b)
+  prove wedge.start.turn_to(wedge.end) * direction.drift(a, b)
+    == -wedge.end.turn_to(direction) * wedge.start.drift(a, b)
+      + wedge.start.turn_to(direction) * wedge.end.drift(a, b)
+  mix_is_not_negative(
+    wedge.start.turn_to(wedge.end),
+    direction.drift(a, b),
+    -wedge.end.turn_to(direction),
+    wedge.start.drift(a, b),
+    wedge.start.turn_to(direction),
+    wedge.end.drift(a, b),
+  )
+}
+
+proof fn mix_is_not_negative(scale: Int, mix: Int, a: Int, x: Int, b: Int, y: Int) {
+  require scale * mix == a * x + b * y, scale > 0, a >= 0, x >= 0, b >= 0, y >= 0
+
+  claim mix >= 0
+}
+
+// The candidates, as a pivot divides them.
+spec data Groups {
+  right: List<Point>,
+  repeats: List<Point>,
+  left: List<Point>,
+  crossing: List<Point>,
+}
+
+proof fn dropping_keeps_median(
+  before: Candidates,
+  after: Candidates,
+  wedge: Wedge,
+  pivot: Point,
+  groups: Groups,
+) {
+  spec (right, repeats, left, crossing) =
+    (groups.right, groups.repeats, groups.left, groups.crossing)
+
+  require is_permutation(right + repeats + left + crossing, before.points)
+  require every each in right + repeats { wedge.keeps_order(each, pivot) }
+  require every each in left + repeats { wedge.keeps_order(pivot, each) }
+  require after == before
+    or (before.rank < right.size and after.points == right + crossing and after.rank == before.rank)
+    or (after.rank >= crossing.size
+      and after.points == left + crossing
+      and after.rank == before.rank - right.size - repeats.size)
+    or (right.size + crossing.size <= before.rank < right.size + repeats.size
+      and after.points == [pivot])
+
+  claim after.stands_for(before, wedge)
+
+  prove every direction: Line {
+    if wedge.has(direction) {
+      after.median_level(direction) == before.median_level(direction)
+    }
+  } by {
+    median = after.median_level(direction)
+    median_exists(after, direction)
+    prove every each in right + repeats { level(direction, each) <= level(direction, pivot) } by {
+      order_holds_inside(wedge, direction, each, pivot)
+    }
+
+    prove every each in left + repeats { level(direction, pivot) <= level(direction, each) } by {
+      order_holds_inside(wedge, direction, pivot, each)
+    }
+
+    counts_add_up(before.points, groups, direction, median)
+    if median <= level(direction, pivot) {
+      prove count_below(left, direction, median) == 0
+        and count_below(repeats, direction, median) == 0
+    } else {
+      prove count_below(right, direction, median) == right.size
+    }
+
+    if median >= level(direction, pivot) {
+      prove count_above(right, direction, median) == 0
+        and count_above(repeats, direction, median) == 0
+    } else {
+      prove count_above(left, direction, median) == left.size
+    }
+
+    counts_place_median(before, direction, median)
+  }
+}
+
+proof fn counts_add_up(points: [Point], groups: Groups, direction: Line, at: Int) {
+  spec (right, repeats, left, crossing) =
+    (groups.right, groups.repeats, groups.left, groups.crossing)
+
+  require is_permutation(right + repeats + left + crossing, points)
+
+  claim points.size == right.size + repeats.size + left.size + crossing.size
+  claim count_below(points, direction, at)
+    == count_below(right, direction, at)
+      + count_below(repeats, direction, at)
+      + count_below(left, direction, at)
+      + count_below(crossing, direction, at)
+  claim count_above(points, direction, at)
+    == count_above(right, direction, at)
+      + count_above(repeats, direction, at)
+      + count_above(left, direction, at)
+      + count_above(crossing, direction, at)
+
+  all = right + repeats + left + crossing
+  prove count_below(points, direction, at) == count_below(all, direction, at)
+  prove count_above(points, direction, at) == count_above(all, direction, at)
+}
+
+// The direction in which two points swap places splits the wedge into two smaller ones.
+proof fn narrowing(wedge: Wedge, middle: Line) {
+  require wedge.swaps(middle.from, middle.to)
+
+  claim wedge.start.turn_to(middle) > 0 and middle.turn_to(wedge.end) > 0 and wedge.has(middle)
+  claim every direction: Line {
+    if middle.turn_to(direction) >= 0 and wedge.end.turn_to(direction) <= 0 { wedge.has(direction) }
+  }
+
+  claim every direction: Line {
+    if wedge.start.turn_to(direction) >= 0 and middle.turn_to(direction) <= 0 {
+      wedge.has(direction)
+    }
+  }
+
+  drift_is_change_of_level(wedge.start, middle.from, middle.to)
+  drift_is_change_of_level(wedge.end, middle.from, middle.to)
+  prove middle.turn_to(wedge.end) == -wedge.end.turn_to(middle)
+  prove every direction: Line {
+    if middle.turn_to(direction) >= 0 and wedge.end.turn_to(direction) <= 0 { wedge.has(direction) }
+  } by {
+    part_is_inside(wedge, Wedge { ..wedge, start: middle }, direction)
+  }
+
+  prove every direction: Line {
+    if wedge.start.turn_to(direction) >= 0 and middle.turn_to(direction) <= 0 {
+      wedge.has(direction)
+    }
+  } by {
+    part_is_inside(wedge, Wedge { ..wedge, end: middle }, direction)
+  }
+}
+
+proof fn part_is_inside(wedge: Wedge, part: Wedge, direction: Line) {
+  require wedge.has(part.start), wedge.has(part.end), part.has(direction)
+
+  claim wedge.has(direction)
+
+  (s, e) = (wedge.start, wedge.end)
+  prove part.start.turn_to(part.end) * s.turn_to(direction)
+    == -part.end.turn_to(direction) * s.turn_to(part.start)
+      + part.start.turn_to(direction) * s.turn_to(part.end)
+  prove part.start.turn_to(part.end) * -e.turn_to(direction)
+    == -part.end.turn_to(direction) * -e.turn_to(part.start)
+      + part.start.turn_to(direction) * -e.turn_to(part.end)
+  mix_is_not_negative(
+    part.start.turn_to(part.end),
+    s.turn_to(direction),
+    -part.end.turn_to(direction),
+    s.turn_to(part.start),
+    part.start.turn_to(direction),
+    s.turn_to(part.end),
+  )
+  mix_is_not_negative(
+    part.start.turn_to(part.end),
+    -e.turn_to(direction),
+    -part.end.turn_to(direction),
+    -e.turn_to(part.start),
+    part.start.turn_to(direction),
+    -e.turn_to(part.end),
+  )
+}
+
+// The last two candidates pass each other in the wedge, and there each is its whole set's median.
+proof fn last_two_halve(
+  red: Candidates,
+  blue: Candidates,
+  all_red: Candidates,
+  all_blue: Candidates,
+  wedge: Wedge,
+) {
+  require red.points.size == 1, blue.points.size == 1
+  require all_red.is_centered(), all_blue.is_centered()
+  require red.stands_for(all_red, wedge), blue.stands_for(all_blue, wedge)
+  require wedge.has_passing(all_red, all_blue)
+
+  claim red.points[0] != blue.points[0]
+  claim Line { from: red.points[0], to: blue.points[0] }.halves(all_red.points)
+  claim Line { from: red.points[0], to: blue.points[0] }.halves(all_blue.points)
+
+  (from, to) = (red.points[0], blue.points[0])
+  prove every direction: Line {
+    red.median_level(direction) == level(direction, from)
+      and blue.median_level(direction) == level(direction, to)
+  } by {
+    median_exists(red, direction)
+    median_exists(blue, direction)
+  }
+
+  prove wedge.has(wedge.start) and wedge.has(wedge.end)
+  prove level(wedge.start, from) < level(wedge.start, to)
+    and level(wedge.end, from) >= level(wedge.end, to)
+  line = Line { from, to }
+  drift_is_change_of_level(wedge.start, from, to)
+  drift_is_change_of_level(wedge.end, from, to)
+  drift_is_change_of_level(line, from, to)
+  prove wedge.has(line)
+  prove level(line, from) == level(line, to)
+  median_halves(all_red, line)
+  median_halves(all_blue, line)
+}
