@@ -53,6 +53,8 @@ BadRegionCount is Shown {
 // Returns a line that leaves at most half of each set strictly on either side. There always is one.
 pub fn halving_line(red: [Point], blue: [Point]) -> Line {
   claim result.halves(red) and result.halves(blue)
+  claim terminates
+  claim never panics
 
   search.halving_line(red, blue)
 }

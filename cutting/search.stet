@@ -10,7 +10,7 @@
 // wedge, until one red point and one blue are left. The cut goes through those two. As in
 // quickselect, the pivots are drawn at random, and the expected time is close to linear.
 
-part proofs/medians, proofs/wedges
+part proofs/medians, proofs/wedges, proofs/progress
 
 import random { Rng }
 import sorted
@@ -34,6 +34,8 @@ type Placing = right | same | left | crosses(Line)
 // Returns a line that leaves at most half of each set strictly on either side.
 pub fn halving_line(red: [Point], blue: [Point]) -> Line {
   claim result.halves(red) and result.halves(blue)
+  claim terminates
+  claim never panics
 
   span = Axis.x.halving_span(red, blue) else return line_through_medians(red, blue)
   x = span.middle()
@@ -58,6 +60,7 @@ fn line_through_medians(red_points: [Point], blue_points: [Point]) -> Line {
   var blue = Candidates { points: blue_points, rank: (blue_points.size - 1) / 2 }
   spec all_red = red
   spec all_blue = blue
+  spec all_points = red_points + blue_points
 
   proof half_turn_swaps_medians(red, blue)
   var wedge = first_wedge(red, blue)
@@ -65,11 +68,14 @@ fn line_through_medians(red_points: [Point], blue_points: [Point]) -> Line {
   while red.points.size > 1 or blue.points.size > 1 {
     invariant red.stands_for(all_red, wedge) and blue.stands_for(all_blue, wedge)
     invariant wedge.has_passing(all_red, all_blue)
+    invariant every point in red.points + blue.points { all_points.has(point) }
+    decreases (wedge.swap_count(all_points), red.points.size + blue.points.size)
 
     edit larger = if red.points.size >= blue.points.size { red } else { blue }
     direction = larger.thin_out(wedge, edit rng) else continue
     prove red.stands_for(all_red, wedge) and blue.stands_for(all_blue, wedge)
     proof narrowing(wedge, direction)
+    proof parts_have_fewer_swaps(wedge, direction, all_points)
     if is_red_on_right(red, blue, direction) {
       wedge.start = direction
     } else {
@@ -152,7 +158,13 @@ fn Candidates.side_of_median(self, direction: Line, point: Point) -> Side {
 // at least one candidate has been dropped, so the search always gets somewhere.
 fn Candidates.thin_out(edit self, wedge: Wedge, edit rng: Rng) -> Line? {
   claim @stands_for(old self, wedge)
-  claim if result is some(direction) { wedge.swaps(direction.from, direction.to) }
+  claim every point in @points { (old @points).has(point) }
+  claim match result {
+    some(direction) => wedge.swaps(direction.from, direction.to)
+      and (old @points).has(direction.from)
+      and (old @points).has(direction.to)
+    none => @points.size < old @points.size or old @points.size == 1
+  }
 
   spec before = self
   pivot = @points[rng.below(@points.size)]
@@ -160,7 +172,8 @@ fn Candidates.thin_out(edit self, wedge: Wedge, edit rng: Rng) -> Line? {
   spec var repeats = List<Point>()
   for at, point in @points {
     invariant is_permutation(right + repeats + left + crossing, @points[..at])
-    invariant repeats.size == same
+    invariant repeats.size == same and (same > 0 or not @points[..at].has(pivot))
+    invariant every each in crossing { wedge.swaps(each, pivot) or wedge.swaps(pivot, each) }
     invariant every each in right + repeats { wedge.keeps_order(each, pivot) }
     invariant every each in left + repeats { wedge.keeps_order(pivot, each) }
 
@@ -206,6 +219,7 @@ inline fn Wedge.placing(self, point: Point, pivot: Point) -> Placing {
         or (direction.from, direction.to) == (point, pivot))
   }
 
+  claim if @swaps(point, pivot) or @swaps(pivot, point) { result is :crosses(_) }
   claim if point == pivot { result is :same }
 
   proof drift_is_change_of_level(@start, pivot, point)
