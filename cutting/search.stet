@@ -15,7 +15,7 @@ part proofs/medians, proofs/wedges, proofs/progress
 import random { Rng }
 import sorted
 
-import ../geometry/line { Line, Point, Side, is_side_for }
+import ../geometry/line { Line, Point, Side, is_side_for, mix_is_not_negative }
 import ./axis { Axis }
 
 // The directions that a counterclockwise turn from start to end goes through, which is at most a

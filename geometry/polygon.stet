@@ -1,7 +1,10 @@
 // Convex polygons, kept exactly as the lines that bound them.
 
+part proofs/corners, proofs/boundary
+
 import ./crossing { Corner, Crossing }
-import ./line { Line, Point }
+import ./line { Line, Point, mix_is_not_negative }
+import ./spot { Spot, corner_at_point, corner_is_furthest, corner_offset, spot_offset }
 
 // The edges go counterclockwise, so the inside is on their left. Each turns left from the one
 // before it, by more than nothing and less than a half turn. An edge may have no length, which lets
@@ -25,10 +28,21 @@ BadBoundary is Shown {
 // The corners may go either way around. One may be repeated straight away, the last may repeat the
 // first, and some may lie along an edge.
 pub fn Polygon.new(boundary: [Point]) -> Polygon fails BadBoundary {
+  claim if succeeds { is_convex_ring(result.edges) and result.is_hull_of(boundary) }
+  claim if succeeds { is_convex_walk(boundary, 1) or is_convex_walk(boundary, -1) }
+
   steps = steps_around(boundary)
   var edges = List<Line>(), turns_left = false, turns_right = false, reversals = 0
   for at, step in steps {
+    invariant has_kept_turns(edges, steps, at)
+    invariant every k in 0..at { turns_left or steps[k].turn_to(following(steps, k)) <= 0 }
+    invariant every k in 0..at { turns_right or steps[k].turn_to(following(steps, k)) >= 0 }
+    invariant reversals == range_list(0, at).count(k => reverses_after(steps, k))
+    invariant edges.is_empty() or turns_left or turns_right
+
     next = steps[(at + 1) % steps.size]
+    prove next == following(steps, at)
+    proof keeping_turns(edges, steps, at)
     turn = step.side_of(next.to)
     if turn != :on { edges.push(step) }
     if turn == :left { turns_left = true }
@@ -41,13 +55,40 @@ pub fn Polygon.new(boundary: [Point]) -> Polygon fails BadBoundary {
   // A five-pointed star turns just one way too, but it goes back and forth more than once.
   if (turns_left and turns_right) or reversals != 2 { fail :not_convex }
 
-  Polygon { edges: if turns_left { edges } else { edges.reversed().map(edge => edge.reversed()) } }
+  spec way = if turns_left { 1 } else { -1 }
+  spec turns = edges
+  if not turns_left { edges = edges.reversed().map(edge => edge.reversed()) }
+  proof walk_is_convex(boundary, steps, way)
+  proof turns_make_hull(boundary, steps, turns, way, edges)
+  Polygon { edges }
 }
 
 // Returns a line from each corner to the next, skipping any that repeat.
 fn steps_around(boundary: [Point]) -> List<Line> {
+  claim is_walk_around(boundary, result)
+
   var steps = List<Line>()
   for at, from in boundary {
+    spec here = if at < boundary.size { boundary.get(at) } else { boundary.first() }
+
+    invariant is_chain(steps)
+    invariant boundary.is_empty()
+      or if steps.is_empty() {
+        here == boundary[0]
+      } else {
+        steps[0].from == boundary[0] and here == steps[steps.size - 1].to
+      }
+
+    invariant every step in steps { boundary.has(step.from) and boundary.has(step.to) }
+    invariant every k in 0..at {
+      here == boundary[k] or any step in steps { step.from == boundary[k] }
+    }
+
+    invariant every k in 0..at {
+      boundary[k] == following(boundary, k)
+        or steps.has(Line { from: boundary[k], to: following(boundary, k) })
+    }
+
     to = boundary[(at + 1) % boundary.size]
     if from != to { steps.push(Line { from, to }) }
   }
@@ -112,4 +153,47 @@ fn Polygon.crossings(self) -> List<Crossing> {
 
 pub spec fn Polygon.holds(self, point: Point) -> Bool {
   every edge in @edges { edge.offset(point) >= 0 }
+}
+
+pub spec fn Polygon.covers(self, spot: Spot) -> Bool { ring_covers(@edges, spot) }
+
+spec fn ring_covers(edges: [Line], spot: Spot) -> Bool {
+  every edge in edges { spot_offset(edge, spot) >= 0 }
+}
+
+// It's the smallest convex shape that holds these points.
+pub spec fn Polygon.is_hull_of(self, points: [Point]) -> Bool { is_hull(@edges, points) }
+
+spec fn is_hull(edges: [Line], points: [Point]) -> Bool {
+  (every point in points {
+    every edge in edges { edge.offset(point) >= 0 }
+  })
+    and every line: Line {
+      every spot: Spot {
+        if (every point in points { line.offset(point) >= 0 }) and ring_covers(edges, spot) {
+          spot_offset(line, spot) >= 0
+        }
+      }
+    }
+}
+
+// No step of the walk has a corner to its right, if the way is 1, or to its left, if it's -1.
+pub spec fn is_convex_walk(boundary: [Point], way: Int) -> Bool {
+  every at, from in boundary {
+    to = following(boundary, at)
+    from == to or every corner in boundary { way * Line { from, to }.offset(corner) >= 0 }
+  }
+}
+
+// The items on either side of one in a ring.
+spec fn following<T: Exact>(ring: [T], at: Int) -> T {
+  require 0 <= at < ring.size
+
+  if at + 1 < ring.size { ring[at + 1] } else { ring[0] }
+}
+
+spec fn previous<T: Exact>(ring: [T], at: Int) -> T {
+  require 0 <= at < ring.size
+
+  if at > 0 { ring[at - 1] } else { ring[ring.size - 1] }
 }

@@ -49,12 +49,6 @@ proof fn order_holds_inside(wedge: Wedge, direction: Line, a: Point, b: Point) {
   )
 }
 
-proof fn mix_is_not_negative(scale: Int, mix: Int, a: Int, x: Int, b: Int, y: Int) {
-  require scale * mix == a * x + b * y, scale > 0, a >= 0, x >= 0, b >= 0, y >= 0
-
-  claim mix >= 0
-}
-
 // The candidates, as a pivot divides them.
 spec data Groups {
   right: List<Point>,
