@@ -4,10 +4,12 @@ import big { Integer }
 
 import ./fraction { Fraction }
 import ./line { Line, Point, cross }
+import ./spot { Form, Spot, form_of, is_corner, spot_offset, turns_agree }
 
 // The point (x / scale, y / scale), with a positive scale. It isn't reduced, which would take far
 // longer than anything else that's done with it.
 pub type Crossing { x: Integer, y: Integer, scale: Integer }
+  claim @scale.value() > 0
 
 // A corner of a region.
 pub data Corner { x: Fraction, y: Fraction }
@@ -20,6 +22,9 @@ pub Corner is Shown {
 type Equation { a: Integer, b: Integer, c: Integer }
 
 fn Equation.new(line: Line) -> Equation {
+  claim Form { a: result.a.value(), b: result.b.value(), c: result.c.value() } == form_of(line)
+
+  proof unfold form_of(line)
   Equation {
     a: Integer.from_i128(i128(line.from.y) - line.to.y),
     b: Integer.from_i128(i128(line.to.x) - line.from.x),
@@ -30,7 +35,11 @@ fn Equation.new(line: Line) -> Equation {
 // The second line has to turn left from the first.
 pub fn Crossing.new(first: Line, second: Line) -> Crossing {
   require first.side_of_step(second.from, second.to) == :left
+  proved require first.turn_to(second) > 0
 
+  claim is_corner(result.spot(), first, second)
+
+  proof turns_agree(first, second)
   (p, q) = (Equation.new(first), Equation.new(second))
   Crossing {
     x: p.b.mul(q.c).sub(q.b.mul(p.c)),
@@ -40,6 +49,9 @@ pub fn Crossing.new(first: Line, second: Line) -> Crossing {
 }
 
 pub fn Crossing.is_right_of(self, line: Line) -> Bool {
+  claim result == (spot_offset(line, @spot()) < 0)
+
+  proof unfold spot_offset(line, @spot())
   equation = Equation.new(line)
   equation.a.mul(@x).add(equation.b.mul(@y)).add(equation.c.mul(@scale)).sign() < 0
 }
@@ -53,4 +65,8 @@ pub fn Crossing.rounded(self, rounding: Round) -> Point {
 
 pub fn Crossing.corner(self) -> Corner {
   Corner { x: fraction.reduced(@x, @scale), y: fraction.reduced(@y, @scale) }
+}
+
+pub spec fn Crossing.spot(self) -> Spot {
+  Spot { x: @x.value(), y: @y.value(), scale: @scale.value() }
 }

@@ -1,15 +1,19 @@
 // Convex polygons, kept exactly as the lines that bound them.
 
-part proofs/corners, proofs/boundary
+part proofs/corners, proofs/boundary, proofs/clipping
 
 import ./crossing { Corner, Crossing }
 import ./line { Line, Point, mix_is_not_negative }
-import ./spot { Spot, corner_at_point, corner_is_furthest, corner_offset, spot_offset }
+import ./spot {
+  Spot, corner_at_point, corner_is_furthest, corner_is_on_both, corner_offset, corner_offsets_agree,
+  crossing_is_between, is_corner, offsets_agree, spot_at, spot_offset,
+}
 
 // The edges go counterclockwise, so the inside is on their left. Each turns left from the one
 // before it, by more than nothing and less than a half turn. An edge may have no length, which lets
 // a polygon that has been cut down to a segment or a point be treated like any other.
 pub type Polygon { pub readonly edges: List<Line> }
+  claim is_convex_ring(@edges)
 
 // An upright rectangle, given by its southwest and northeast corners.
 pub data Bounds { low: Point, high: Point }
@@ -28,7 +32,7 @@ BadBoundary is Shown {
 // The corners may go either way around. One may be repeated straight away, the last may repeat the
 // first, and some may lie along an edge.
 pub fn Polygon.new(boundary: [Point]) -> Polygon fails BadBoundary {
-  claim if succeeds { is_convex_ring(result.edges) and result.is_hull_of(boundary) }
+  claim if succeeds { result.is_hull_of(boundary) }
   claim if succeeds { is_convex_walk(boundary, 1) or is_convex_walk(boundary, -1) }
 
   steps = steps_around(boundary)
@@ -128,31 +132,64 @@ pub fn Polygon.bounds(self) -> Bounds {
 
 // Returns the part that's on a line or to its left. The line has to meet the polygon.
 pub fn Polygon.left_part(self, line: Line) -> Polygon {
-  claim every point: Point {
-    if @holds(point) and line.offset(point) >= 0 { result.holds(point) }
+  claim every spot: Spot {
+    result.covers(spot) == (@covers(spot) and spot_offset(line, spot) >= 0)
   }
 
-  is_cut_off = @crossings().map(crossing => crossing.is_right_of(line))
+  claim every point: Point {
+    result.holds(point) == (@holds(point) and line.offset(point) >= 0)
+  }
+
+  is_cut_off = @corners_right_of(line)
   if not is_cut_off.has(false) { panic("the line misses the polygon") }
 
   var edges = List<Line>()
   for at, edge in @edges {
+    invariant is_clipped_so_far(edges, @edges, line, at)
+    invariant every k in 0..at { is_cut_off[k] or edges.size > 0 }
+
     (loses_start, loses_end) = (is_cut_off[at], is_cut_off[(at + 1) % @edges.size])
+    prove loses_end == following(is_cut_off, at)
+    proof clipping_an_edge(edges, @edges, line, at)
     if not (loses_start and loses_end) { edges.push(edge) }
     if loses_end and not loses_start { edges.push(line) }
   }
 
+  proof clipping_is_exact(edges, @edges, line)
   Polygon { edges }
+}
+
+// Says, for each edge, whether its start is strictly to the right of a line.
+fn Polygon.corners_right_of(self, line: Line) -> List<Bool> {
+  claim result.size == @edges.size
+  claim every at, is_right in result { is_right == starts_right_of(@edges, at, line) }
+
+  crossings = @crossings()
+  prove every at, crossing in crossings {
+    spot_offset(line, crossing.spot()) == corner_offset(line, previous(@edges, at), @edges[at])
+  } by {
+    corner_offsets_agree(line, previous(@edges, at), @edges[at], crossing.spot())
+  }
+
+  crossings.map(crossing => crossing.is_right_of(line))
 }
 
 // Returns the point at which each edge starts.
 fn Polygon.crossings(self) -> List<Crossing> {
+  claim result.size == @edges.size
+  claim every at, crossing in result {
+    is_corner(crossing.spot(), previous(@edges, at), @edges[at])
+  }
+
   count = @edges.size
+  prove every at in 0..count { @edges[(at + count - 1) % count] == previous(@edges, at) }
   List.filled_by(count, at => Crossing.new(@edges[(at + count - 1) % count], @edges[at]))
 }
 
-pub spec fn Polygon.holds(self, point: Point) -> Bool {
-  every edge in @edges { edge.offset(point) >= 0 }
+pub spec fn Polygon.holds(self, point: Point) -> Bool { ring_holds(@edges, point) }
+
+spec fn ring_holds(edges: [Line], point: Point) -> Bool {
+  every edge in edges { edge.offset(point) >= 0 }
 }
 
 pub spec fn Polygon.covers(self, spot: Spot) -> Bool { ring_covers(@edges, spot) }

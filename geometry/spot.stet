@@ -1,7 +1,7 @@
 // Points with fractional coordinates, for claims alone. A region can be so thin that it has no
 // integer points, so a claim about its shape has to cover the ones between them.
 
-import ./line { Line, Point }
+import ./line { Line, Point, mix_is_not_negative }
 
 // The point (x / scale, y / scale).
 pub spec data Spot { x: Int, y: Int, scale: Int } where scale > 0
@@ -21,9 +21,9 @@ pub spec fn form_of(line: Line) -> Form {
   }
 }
 
-spec fn Form.at(self, spot: Spot) -> Int { @a * spot.x + @b * spot.y + @c * spot.scale }
+pub spec fn Form.at(self, spot: Spot) -> Int { @a * spot.x + @b * spot.y + @c * spot.scale }
 
-spec fn turn(p: Form, q: Form) -> Int { p.a * q.b - q.a * p.b }
+pub spec fn turn(p: Form, q: Form) -> Int { p.a * q.b - q.a * p.b }
 
 spec fn determinant(p: Form, q: Form, r: Form) -> Int {
   r.a * (p.b * q.c - q.b * p.c) + r.b * (p.c * q.a - q.c * p.a) + r.c * (p.a * q.b - q.a * p.b)
@@ -59,7 +59,7 @@ pub proof fn reversing_negates(line: Line, spot: Spot) {
   unfold form_of(line.reversed())
 }
 
-proof fn turns_agree(first: Line, second: Line) {
+pub proof fn turns_agree(first: Line, second: Line) {
   claim turn(form_of(first), form_of(second)) == first.turn_to(second)
 
   unfold form_of(first)
@@ -110,4 +110,103 @@ pub proof fn corner_is_furthest(line: Line, first: Line, second: Line, spot: Spo
   claim if corner_offset(line, first, second) > 0 { spot_offset(line, spot) > 0 }
 
   line_is_mix(line, first, second, spot)
+}
+
+// An edge has both of its own corners on it.
+pub proof fn corner_is_on_both(first: Line, second: Line) {
+  claim corner_offset(first, first, second) == 0 and corner_offset(second, first, second) == 0
+
+  unfold corner_offset(first, first, second)
+  unfold corner_offset(second, first, second)
+}
+
+// The line crosses the middle one of three edges, between its start and its end. So the crossing is
+// a mix of those two corners, and is left of any other line that they both are.
+pub proof fn crossing_is_between(line: Line, before: Line, edge: Line, after: Line, other: Line) {
+  spec (start, end) = (corner_offset(line, before, edge), corner_offset(line, edge, after))
+
+  require before.turn_to(edge) > 0, edge.turn_to(after) > 0, corner_offset(after, before, edge) >= 0
+  require corner_offset(other, before, edge) >= 0, corner_offset(other, edge, after) >= 0
+
+  claim if start >= 0 > end {
+    edge.turn_to(line) > 0 and corner_offset(other, edge, line) >= 0
+  }
+
+  claim if start < 0 <= end {
+    line.turn_to(edge) > 0 and corner_offset(other, line, edge) >= 0
+  }
+
+  turns_agree(before, edge)
+  turns_agree(edge, after)
+  turns_agree(edge, line)
+  turns_agree(line, edge)
+  unfold corner_offset(line, before, edge)
+  unfold corner_offset(line, edge, after)
+  unfold corner_offset(after, before, edge)
+  unfold corner_offset(other, before, edge)
+  unfold corner_offset(other, edge, after)
+  unfold corner_offset(other, edge, line)
+  unfold corner_offset(other, line, edge)
+  forms_cross_between(form_of(line), form_of(before), form_of(edge), form_of(after), form_of(other))
+}
+
+proof fn forms_cross_between(line: Form, before: Form, edge: Form, after: Form, other: Form) {
+  spec (start, end) = (determinant(before, edge, line), determinant(edge, after, line))
+  spec (other_start, other_end) =
+    (determinant(before, edge, other), determinant(edge, after, other))
+  spec length = determinant(before, edge, after)
+
+  require turn(before, edge) > 0,
+    turn(edge, after) > 0,
+    length >= 0,
+    other_start >= 0,
+    other_end >= 0
+
+  claim if start >= 0 > end { turn(edge, line) > 0 and determinant(edge, line, other) >= 0 }
+  claim if start < 0 <= end { turn(line, edge) > 0 and determinant(line, edge, other) >= 0 }
+
+  prove length * turn(edge, line) == start * turn(edge, after) - end * turn(before, edge)
+  prove length * determinant(edge, line, other) == start * other_end - end * other_start
+  prove turn(line, edge) == -turn(edge, line)
+    and determinant(line, edge, other) == -determinant(edge, line, other)
+  if start >= 0 > end {
+    mix_is_positive(length, turn(edge, line), start, turn(edge, after), -end, turn(before, edge))
+    mix_is_not_negative(length, determinant(edge, line, other), start, other_end, -end, other_start)
+  }
+
+  if start < 0 <= end {
+    mix_is_positive(length, -turn(edge, line), end, turn(before, edge), -start, turn(edge, after))
+    mix_is_not_negative(
+      length,
+      -determinant(edge, line, other),
+      -start,
+      other_end,
+      end,
+      other_start,
+    )
+  }
+}
+
+proof fn mix_is_positive(scale: Int, mix: Int, a: Int, x: Int, b: Int, y: Int) {
+  require scale * mix == a * x + b * y, scale >= 0, a >= 0, x >= 0, b > 0, y > 0
+
+  claim scale > 0 and mix > 0
+}
+
+// The corner where two lines cross, if the second turns left from the first.
+pub spec fn is_corner(spot: Spot, first: Line, second: Line) -> Bool {
+  opaque
+
+  (p, q) = (form_of(first), form_of(second))
+  spot.x == p.b * q.c - q.b * p.c and spot.y == p.c * q.a - q.c * p.a and spot.scale == turn(p, q)
+}
+
+pub proof fn corner_offsets_agree(line: Line, first: Line, second: Line, spot: Spot) {
+  require is_corner(spot, first, second)
+
+  claim spot_offset(line, spot) == corner_offset(line, first, second)
+
+  unfold is_corner(spot, first, second)
+  unfold spot_offset(line, spot)
+  unfold corner_offset(line, first, second)
 }
