@@ -11,7 +11,10 @@ import ./cutting/search
 import ./geometry/crossing
 import ./geometry/fraction
 import ./geometry/line as lines
-import ./geometry/polygon { Polygon }
+import ./geometry/polygon { Polygon, is_within }
+import ./geometry/spot { reversing_negates, spot_at, spot_offset }
+
+pub type Spot = spot.Spot
 
 pub type Point = lines.Point
 pub type Line = lines.Line
@@ -67,11 +70,19 @@ pub fn Region.new(red: [Point], blue: [Point], boundary: [Point]) -> Region
     is_roll_of(red, result.red) and is_roll_of(blue, result.blue)
   }
 
+  claim if succeeds {
+    every spot: Spot { result.covers(spot) == is_within(boundary, spot) }
+  }
+
+  claim if succeeds {
+    polygon.is_convex_walk(boundary, 1) or polygon.is_convex_walk(boundary, -1)
+  }
+
   // It refuses the first point that's outside, red before blue, and no other.
-  claim if Polygon.new(boundary) returns shape {
-    match first_outside(shape, red, blue) {
+  claim if Polygon.new(boundary) succeeds {
+    match first_outside(boundary, red, blue) {
       some(outside) => fails Outside(named) and named == outside
-      none => succeeds and identical(result.shape, shape)
+      none => succeeds
     }
   }
 
@@ -92,7 +103,7 @@ pub fn Region.corners(self) -> List<Corner> { @shape.corners() }
 
 // Returns true if any point, whether or not it's a member, is inside or on the border.
 pub fn Region.contains(self, point: Point) -> Bool {
-  claim result == @shape.holds(point)
+  claim result == @covers(spot_at(point))
   claim if (@red + @blue).any(member => member.point == point) { result }
 
   @shape.contains(point)
@@ -106,9 +117,16 @@ pub fn Region.cut(self) -> Cut {
   claim is_permutation(result.left.blue + result.right.blue, @blue)
   claim follows_rule(result.line, :red, result.left.red, result.right.red)
   claim follows_rule(result.line, :blue, result.left.blue, result.right.blue)
+  claim result.splits(self)
 
   line = choose_line(@shape, @red.map(member => member.point), @blue.map(member => member.point))
   (red, blue) = (share_out(@red, :red, line), share_out(@blue, :blue, line))
+  prove every spot: Spot {
+    spot_offset(line.reversed(), spot) == -spot_offset(line, spot)
+  } by {
+    reversing_negates(line, spot)
+  }
+
   Cut {
     line,
     left: Region { shape: @shape.left_part(line), red: red.left, blue: blue.left },
@@ -120,7 +138,7 @@ pub fn Region.cut(self) -> Cut {
 // power of two. If it's more than there are points, some regions have no members.
 pub fn Region.divide(self, count: Int) -> Tree fails BadRegionCount {
   claim fails == not halves_to_one(count)
-  claim if succeeds { result.divides(self, count) }
+  claim if succeeds { result.divides(self, count) and result.tiles(self) }
 
   if not is_power_of_two(count) { fail BadRegionCount { count } }
 
@@ -139,7 +157,7 @@ fn is_power_of_two(count: Int) -> Bool {
 fn cut_into(take region: Region, count: Int) -> Tree {
   proved require halves_to_one(count)
 
-  claim result.divides(old region, count)
+  claim result.divides(old region, count) and result.tiles(old region)
 
   if count <= 1 { return :leaf(region) }
 
@@ -149,6 +167,7 @@ fn cut_into(take region: Region, count: Int) -> Tree {
   // allow(may-not-terminate): the count halves at each level, so there are at most 62.
   (left_tree, right_tree) = (cut_into(left, count / 2), cut_into(right, count / 2))
   proof fork_divides(region, cut, left_tree, right_tree, count)
+  proof fork_tiles(region, cut, left_tree, right_tree)
   :fork(line, left_tree, right_tree)
 }
 
@@ -164,12 +183,15 @@ pub fn Tree.regions(self) -> List<Region> {
 
 // The rest of this file defines the terms that the claims use.
 
-spec fn first_outside(shape: Polygon, red: [Point], blue: [Point]) -> Outside? {
-  if red.find_where(point => not shape.holds(point)) is some(index) {
+spec fn first_outside(boundary: [Point], red: [Point], blue: [Point]) -> Outside? {
+  if red.find_where(point => not is_within(boundary, spot_at(point))) is some(index) {
     return Outside { kind: :red, index }
   }
 
-  Outside { kind: :blue, index: try blue.find_where(point => not shape.holds(point)) }
+  Outside {
+    kind: :blue,
+    index: try blue.find_where(point => not is_within(boundary, spot_at(point))),
+  }
 }
 
 // The sides' counts differ by at most one, and no member is strictly on the wrong side.
@@ -229,3 +251,42 @@ pub spec fn Tree.divides(self, whole: Region, count: Int) -> Bool {
 }
 
 pub spec fn Region.load(self) -> Int { @red.size + @blue.size }
+
+// The spot is inside the region or on its border.
+pub spec fn Region.covers(self, spot: Spot) -> Bool { @shape.covers(spot) }
+
+// Each part is all of the whole that's on its side of the line, or on the line, and no more.
+pub spec fn Cut.splits(self, whole: Region) -> Bool {
+  every spot: Spot {
+    @left.covers(spot) == (whole.covers(spot) and spot_offset(@line, spot) >= 0)
+      and @right.covers(spot) == (whole.covers(spot) and spot_offset(@line, spot) <= 0)
+  }
+}
+
+pub spec fn Tree.covers(self, spot: Spot) -> Bool {
+  any region in @leaves() { region.covers(spot) }
+}
+
+// No region reaches across a line that's above it in the tree.
+pub spec fn Tree.keeps_to_sides(self) -> Bool {
+  match self {
+    :leaf(_) => true
+    :fork(line, left, right) => (every a in left.leaves() {
+      every b in right.leaves() { separates(line, a, b) }
+    })
+      and left.keeps_to_sides()
+      and right.keeps_to_sides()
+  }
+}
+
+pub spec fn separates(line: Line, left: Region, right: Region) -> Bool {
+  every spot: Spot {
+    (not left.covers(spot) or spot_offset(line, spot) >= 0)
+      and (not right.covers(spot) or spot_offset(line, spot) <= 0)
+  }
+}
+
+// The regions leave no gap in the whole, don't reach beyond it, and meet only along their cuts.
+pub spec fn Tree.tiles(self, whole: Region) -> Bool {
+  (every spot: Spot { @covers(spot) == whole.covers(spot) }) and @keeps_to_sides()
+}

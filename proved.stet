@@ -1,7 +1,9 @@
 // This file is only here for its proof, which follows a point from the caller's lists to the
 // regions that come back. The package's users can't import it.
 
-import ./halves { Member, Point, Region }
+import ./geometry/polygon { is_within }
+import ./geometry/spot { Spot, spot_at, spot_offset }
+import ./halves { Line, Member, Point, Region, Tree, separates }
 
 pub fn divide_points(red: [Point], blue: [Point], boundary: [Point], count: Int) -> List<Region> {
   // Every point belongs to exactly one region.
@@ -35,5 +37,80 @@ pub fn divide_points(red: [Point], blue: [Point], boundary: [Point], count: Int)
     }
   }
 
-  Region.new(red, blue, boundary).divide(count).regions()
+  // No place inside the boundary is left without a worker, and no worker is sent beyond it.
+  claim if succeeds {
+    every spot: Spot {
+      (any region in result { region.covers(spot) }) == is_within(boundary, spot)
+    }
+  }
+
+  claim if succeeds {
+    every point: Point {
+      (any region in result { region.contains(point) }) == is_within(boundary, spot_at(point))
+    }
+  }
+
+  // No two workers share any area, since a straight line runs between their regions.
+  claim if succeeds { are_apart(result) }
+
+  tree = Region.new(red, blue, boundary).divide(count)
+  proof leaves_are_apart(tree)
+  tree.regions()
+}
+
+spec fn are_apart(regions: [Region]) -> Bool {
+  every j in 0..regions.size {
+    every i in 0..j {
+      any line: Line { separates(line, regions[i], regions[j]) }
+    }
+  }
+}
+
+proof fn leaves_are_apart(tree: Tree) {
+  require tree.keeps_to_sides()
+
+  claim are_apart(tree.leaves())
+
+  if tree is :fork(cut, left, right) {
+    leaves_are_apart(left)
+    leaves_are_apart(right)
+    (regions, middle) = (tree.leaves(), left.leaves().size)
+    prove regions == left.leaves() + right.leaves()
+    prove every j in 0..regions.size {
+      every i in 0..j {
+        any line: Line { separates(line, regions[i], regions[j]) }
+      }
+    } by {
+      if j < middle {
+        prove regions[i] == left.leaves()[i] and regions[j] == left.leaves()[j]
+      }
+
+      if i >= middle {
+        prove regions[i] == right.leaves()[i - middle] and regions[j] == right.leaves()[j - middle]
+      }
+
+      if i < middle <= j { prove separates(cut, regions[i], regions[j]) }
+    }
+  }
+}
+
+// A region has every spot that's on the way from one of its spots to another.
+pub proof fn regions_are_convex(region: Region, a: Spot, b: Spot, a_weight: Int, b_weight: Int) {
+  spec between = Spot {
+    x: a_weight * a.x + b_weight * b.x,
+    y: a_weight * a.y + b_weight * b.y,
+    scale: a_weight * a.scale + b_weight * b.scale,
+  }
+
+  require region.covers(a), region.covers(b), a_weight > 0, b_weight > 0
+
+  claim region.covers(between)
+
+  prove every line: Line {
+    spot_offset(line, between) == a_weight * spot_offset(line, a) + b_weight * spot_offset(line, b)
+  } by {
+    unfold spot_offset(line, between)
+    unfold spot_offset(line, a)
+    unfold spot_offset(line, b)
+  }
 }

@@ -32,7 +32,10 @@ BadBoundary is Shown {
 // The corners may go either way around. One may be repeated straight away, the last may repeat the
 // first, and some may lie along an edge.
 pub fn Polygon.new(boundary: [Point]) -> Polygon fails BadBoundary {
-  claim if succeeds { result.is_hull_of(boundary) }
+  claim if succeeds {
+    every spot: Spot { result.covers(spot) == is_within(boundary, spot) }
+  }
+
   claim if succeeds { is_convex_walk(boundary, 1) or is_convex_walk(boundary, -1) }
 
   steps = steps_around(boundary)
@@ -104,8 +107,9 @@ fn is_rising(step: Line) -> Bool { (step.from.x, step.from.y) < (step.to.x, step
 
 // Returns true if the point is inside or on the border.
 pub fn Polygon.contains(self, point: Point) -> Bool {
-  claim result == @holds(point)
+  claim result == @holds(point) and result == @covers(spot_at(point))
 
+  proof holding_is_covering(@edges, point)
   @edges.all(edge => edge.side_of(point) != :right)
 }
 
@@ -198,20 +202,12 @@ spec fn ring_covers(edges: [Line], spot: Spot) -> Bool {
   every edge in edges { spot_offset(edge, spot) >= 0 }
 }
 
-// It's the smallest convex shape that holds these points.
-pub spec fn Polygon.is_hull_of(self, points: [Point]) -> Bool { is_hull(@edges, points) }
-
-spec fn is_hull(edges: [Line], points: [Point]) -> Bool {
-  (every point in points {
-    every edge in edges { edge.offset(point) >= 0 }
-  })
-    and every line: Line {
-      every spot: Spot {
-        if (every point in points { line.offset(point) >= 0 }) and ring_covers(edges, spot) {
-          spot_offset(line, spot) >= 0
-        }
-      }
-    }
+// The spot is in the smallest convex shape that holds these points, so no line separates it from
+// them.
+pub spec fn is_within(points: [Point], spot: Spot) -> Bool {
+  every line: Line {
+    if every point in points { line.offset(point) >= 0 } { spot_offset(line, spot) >= 0 }
+  }
 }
 
 // No step of the walk has a corner to its right, if the way is 1, or to its left, if it's -1.

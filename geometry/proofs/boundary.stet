@@ -303,6 +303,10 @@ proof fn parallel_steps_agree(a_x: Int, a_y: Int, b_x: Int, b_y: Int, x: Int, y:
   prove b_y * (a_x * y - a_y * x) == a_y * (b_x * y - b_y * x)
 }
 
+spec fn is_hull(ring: [Line], points: [Point]) -> Bool {
+  every spot: Spot { ring_covers(ring, spot) == is_within(points, spot) }
+}
+
 // The two turn left at one of the boundary's points.
 spec fn meet_on(boundary: [Point], first: Line, second: Line) -> Bool {
   opaque
