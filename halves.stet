@@ -86,6 +86,9 @@ pub fn Region.new(red: [Point], blue: [Point], boundary: [Point]) -> Region
     }
   }
 
+  claim terminates
+  claim never panics
+
   shape = Polygon.new(boundary)
   if red.find_where(point => not shape.contains(point)) is some(index) {
     fail Outside { kind: :red, index }
@@ -118,6 +121,8 @@ pub fn Region.cut(self) -> Cut {
   claim follows_rule(result.line, :red, result.left.red, result.right.red)
   claim follows_rule(result.line, :blue, result.left.blue, result.right.blue)
   claim result.splits(self)
+  claim terminates
+  claim never panics except ["deep recursion"]
 
   line = choose_line(@shape, @red.map(member => member.point), @blue.map(member => member.point))
   (red, blue) = (share_out(@red, :red, line), share_out(@blue, :blue, line))
@@ -139,6 +144,8 @@ pub fn Region.cut(self) -> Cut {
 pub fn Region.divide(self, count: Int) -> Tree fails BadRegionCount {
   claim fails == not halves_to_one(count)
   claim if succeeds { result.divides(self, count) and result.tiles(self) }
+  claim terminates
+  claim never panics except ["deep recursion"]
 
   if not is_power_of_two(count) { fail BadRegionCount { count } }
 

@@ -1,14 +1,17 @@
 // Chooses a region's cut, among the lines that halve both kinds.
 
 import ../geometry/line { Line, Point }
-import ../geometry/polygon { Bounds, Polygon }
+import ../geometry/polygon { Bounds, Polygon, halving_line_meets, own_edge_meets }
 import ./axis { Axis, Span, line_at_halves }
 import ./search
 
 // Returns a line that halves both sets and meets the shape, which has to hold them. It prefers a
 // square cut across the shape's longer side, since that keeps regions from growing long and thin.
 pub fn choose_line(shape: Polygon, red: [Point], blue: [Point]) -> Line {
+  proved require every point in red + blue { shape.holds(point) }
+
   claim result.halves(red) and result.halves(blue)
+  claim shape.meets(result)
 
   bounds = shape.bounds()
   axes = if length(bounds, :x) >= length(bounds, :y) { [Axis.x, :y] } else { [Axis.y, :x] }
@@ -16,8 +19,14 @@ pub fn choose_line(shape: Polygon, red: [Point], blue: [Point]) -> Line {
     if square_cut(bounds, axis, red, blue) is some(line) { return line }
   }
 
-  // A halving line has a point on it or on each side, so it can't miss a shape that holds any.
-  if red.is_empty() and blue.is_empty() { shape.edges[0] } else { search.halving_line(red, blue) }
+  if red.is_empty() and blue.is_empty() {
+    proof own_edge_meets(shape)
+    return shape.edges[0]
+  }
+
+  line = search.halving_line(red, blue)
+  proof halving_line_meets(shape, line, if red.is_empty() { blue } else { red })
+  line
 }
 
 fn length(bounds: Bounds, axis: Axis) -> i128 {
@@ -27,6 +36,11 @@ fn length(bounds: Bounds, axis: Axis) -> i128 {
 // Returns a line across an axis that halves both sets, and has some of the shape on either side.
 fn square_cut(bounds: Bounds, axis: Axis, red: [Point], blue: [Point]) -> Line? {
   claim if result is some(line) { line.halves(red) and line.halves(blue) }
+  claim if result is some(line) {
+    any at: Int {
+      axis.coordinate(bounds.low) < at < axis.coordinate(bounds.high) and line == axis.line_at(at)
+    }
+  }
 
   if length(bounds, axis) < 2 { return none }
 

@@ -4,7 +4,7 @@ import big { Integer }
 
 import ./fraction { Fraction }
 import ./line { Line, Point, cross }
-import ./spot { Form, Spot, form_of, is_corner, spot_offset, turns_agree }
+import ./spot { Form, Spot, form_of, is_corner, is_in_int_range, spot_offset, turns_agree }
 
 // The point (x / scale, y / scale), with a positive scale. It isn't reduced, which would take far
 // longer than anything else that's done with it.
@@ -58,6 +58,11 @@ pub fn Crossing.is_right_of(self, line: Line) -> Bool {
 
 // This is only for a polygon's corner, which can't be beyond the integer corners of its boundary.
 pub fn Crossing.rounded(self, rounding: Round) -> Point {
+  proved require is_in_int_range(@spot()) and rounding is :floor | :ceiling
+
+  claim is_near(@spot(), result)
+  claim never panics except ["deep recursion"]
+
   x = @x.div_rounded(@scale, rounding)?.to_int() else panic("a corner is within Int's range")
   y = @y.div_rounded(@scale, rounding)?.to_int() else panic("a corner is within Int's range")
   Point { x, y }
@@ -69,4 +74,10 @@ pub fn Crossing.corner(self) -> Corner {
 
 pub spec fn Crossing.spot(self) -> Spot {
   Spot { x: @x.value(), y: @y.value(), scale: @scale.value() }
+}
+
+// Each of their coordinates differs by less than one.
+pub spec fn is_near(spot: Spot, point: Point) -> Bool {
+  (point.x - 1) * spot.scale < spot.x < (point.x + 1) * spot.scale
+    and (point.y - 1) * spot.scale < spot.y < (point.y + 1) * spot.scale
 }

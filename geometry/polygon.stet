@@ -1,12 +1,13 @@
 // Convex polygons, kept exactly as the lines that bound them.
 
-part proofs/corners, proofs/boundary, proofs/clipping
+part proofs/corners, proofs/boundary, proofs/clipping, proofs/reach
 
-import ./crossing { Corner, Crossing }
+import ./crossing { Corner, Crossing, is_near }
 import ./line { Line, Point, mix_is_not_negative }
 import ./spot {
-  Spot, corner_at_point, corner_is_furthest, corner_is_on_both, corner_offset, corner_offsets_agree,
-  crossing_is_between, is_corner, offsets_agree, spot_at, spot_offset,
+  Spot, corner_at_point, corner_is_furthest, corner_is_on_both, corner_of, corner_offset,
+  corner_offsets_agree, crossing_is_between, is_corner, is_in_int_range, offsets_agree,
+  reversing_negates, spot_at, spot_offset, square_offsets,
 }
 
 // The edges go counterclockwise, so the inside is on their left. Each turns left from the one
@@ -14,6 +15,7 @@ import ./spot {
 // a polygon that has been cut down to a segment or a point be treated like any other.
 pub type Polygon { pub readonly edges: List<Line> }
   claim is_convex_ring(@edges)
+  claim every spot: Spot { not ring_covers(@edges, spot) or is_in_int_range(spot) }
 
 // An upright rectangle, given by its southwest and northeast corners.
 pub data Bounds { low: Point, high: Point }
@@ -67,6 +69,7 @@ pub fn Polygon.new(boundary: [Point]) -> Polygon fails BadBoundary {
   if not turns_left { edges = edges.reversed().map(edge => edge.reversed()) }
   proof walk_is_convex(boundary, steps, way)
   proof turns_make_hull(boundary, steps, turns, way, edges)
+  proof hull_is_in_range(boundary)
   Polygon { edges }
 }
 
@@ -123,10 +126,18 @@ pub fn Polygon.corners(self) -> List<Corner> {
 
 // Returns the smallest rectangle with integer corners that holds the polygon.
 pub fn Polygon.bounds(self) -> Bounds {
+  claim @reaches_bounds(result)
+
   crossings = @crossings()
   var low = crossings[0].rounded(:floor), high = crossings[0].rounded(:ceiling)
+  proof corner_reaches_point(self, crossings[0].spot(), low)
+  proof corner_reaches_point(self, crossings[0].spot(), high)
   for crossing in crossings[1..] {
+    invariant @reaches_bounds(Bounds { low, high })
+
     (down, up) = (crossing.rounded(:floor), crossing.rounded(:ceiling))
+    proof corner_reaches_point(self, crossing.spot(), down)
+    proof corner_reaches_point(self, crossing.spot(), up)
     low = Point { x: min(low.x, down.x), y: min(low.y, down.y) }
     high = Point { x: max(high.x, up.x), y: max(high.y, up.y) }
   }
@@ -136,6 +147,8 @@ pub fn Polygon.bounds(self) -> Bounds {
 
 // Returns the part that's on a line or to its left. The line has to meet the polygon.
 pub fn Polygon.left_part(self, line: Line) -> Polygon {
+  proved require @reaches_left_of(line)
+
   claim every spot: Spot {
     result.covers(spot) == (@covers(spot) and spot_offset(line, spot) >= 0)
   }
@@ -145,7 +158,7 @@ pub fn Polygon.left_part(self, line: Line) -> Polygon {
   }
 
   is_cut_off = @corners_right_of(line)
-  if not is_cut_off.has(false) { panic("the line misses the polygon") }
+  proof some_corner_is_kept(self, line)
 
   var edges = List<Line>()
   for at, edge in @edges {
@@ -185,6 +198,9 @@ fn Polygon.crossings(self) -> List<Crossing> {
     is_corner(crossing.spot(), previous(@edges, at), @edges[at])
   }
 
+  claim every crossing in result { @covers(crossing.spot()) }
+
+  proof corners_are_covered(self)
   count = @edges.size
   prove every at in 0..count { @edges[(at + count - 1) % count] == previous(@edges, at) }
   List.filled_by(count, at => Crossing.new(@edges[(at + count - 1) % count], @edges[at]))
@@ -197,6 +213,27 @@ spec fn ring_holds(edges: [Line], point: Point) -> Bool {
 }
 
 pub spec fn Polygon.covers(self, spot: Spot) -> Bool { ring_covers(@edges, spot) }
+
+// Some of it is on the line or to its left.
+pub spec fn Polygon.reaches_left_of(self, line: Line) -> Bool {
+  opaque
+
+  any spot: Spot { @covers(spot) and spot_offset(line, spot) >= 0 }
+}
+
+pub spec fn Polygon.meets(self, line: Line) -> Bool {
+  @reaches_left_of(line) and @reaches_left_of(flipped(line))
+}
+
+// It comes to within less than one of each side of the rectangle, or goes past it.
+pub spec fn Polygon.reaches_bounds(self, bounds: Bounds) -> Bool {
+  every at: Int {
+    (at <= bounds.low.x or @reaches_left_of(Line.vertical(at)))
+      and (at >= bounds.high.x or @reaches_left_of(flipped(Line.vertical(at))))
+      and (at <= bounds.low.y or @reaches_left_of(flipped(Line.horizontal(at))))
+      and (at >= bounds.high.y or @reaches_left_of(Line.horizontal(at)))
+  }
+}
 
 spec fn ring_covers(edges: [Line], spot: Spot) -> Bool {
   every edge in edges { spot_offset(edge, spot) >= 0 }

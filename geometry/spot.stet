@@ -8,6 +8,11 @@ pub spec data Spot { x: Int, y: Int, scale: Int } where scale > 0
 
 pub spec fn spot_at(point: Point) -> Spot { Spot { x: point.x, y: point.y, scale: 1 } }
 
+pub spec fn is_in_int_range(spot: Spot) -> Bool {
+  (low, high) = (Int.min_value() * spot.scale, Int.max_value() * spot.scale)
+  low <= spot.x <= high and low <= spot.y <= high
+}
+
 // For a point (x, y), a * x + b * y + c is the line's offset.
 pub spec data Form { a: Int, b: Int, c: Int }
 
@@ -57,6 +62,18 @@ pub proof fn reversing_negates(line: Line, spot: Spot) {
   unfold spot_offset(line.reversed(), spot)
   unfold form_of(line)
   unfold form_of(line.reversed())
+}
+
+pub proof fn square_offsets(at: Int, spot: Spot) {
+  require Int.min_value() <= at <= Int.max_value()
+
+  claim spot_offset(Line.vertical(at), spot) == at * spot.scale - spot.x
+  claim spot_offset(Line.horizontal(at), spot) == spot.y - at * spot.scale
+
+  unfold spot_offset(Line.vertical(at), spot)
+  unfold spot_offset(Line.horizontal(at), spot)
+  unfold form_of(Line.vertical(at))
+  unfold form_of(Line.horizontal(at))
 }
 
 pub proof fn turns_agree(first: Line, second: Line) {
@@ -209,4 +226,14 @@ pub proof fn corner_offsets_agree(line: Line, first: Line, second: Line, spot: S
   unfold is_corner(spot, first, second)
   unfold spot_offset(line, spot)
   unfold corner_offset(line, first, second)
+}
+
+pub spec fn corner_of(first: Line, second: Line) -> Spot {
+  require first.turn_to(second) > 0
+
+  claim is_corner(result, first, second)
+
+  turns_agree(first, second)
+  (p, q) = (form_of(first), form_of(second))
+  Spot { x: p.b * q.c - q.b * p.c, y: p.c * q.a - q.c * p.a, scale: turn(p, q) }
 }
