@@ -14,8 +14,6 @@ import ./geometry/line as lines
 import ./geometry/polygon { Polygon, is_within }
 import ./geometry/spot { reversing_negates, spot_at, spot_offset }
 
-pub type Spot = spot.Spot
-
 pub type Point = lines.Point
 pub type Line = lines.Line
 pub type Side = lines.Side
@@ -24,6 +22,7 @@ pub type Fraction = fraction.Fraction
 pub type Kind = members.Kind
 pub type Member = members.Member
 pub type BadBoundary = polygon.BadBoundary
+pub type Spot = spot.Spot  // This one is only for claims.
 
 // A convex region, and the points that belong to it, in order of x, then y, then index.
 pub type Region { shape: Polygon, pub readonly red: List<Member>, pub readonly blue: List<Member> }
@@ -78,8 +77,9 @@ pub fn Region.new(red: [Point], blue: [Point], boundary: [Point]) -> Region
     polygon.is_convex_walk(boundary, 1) or polygon.is_convex_walk(boundary, -1)
   }
 
-  // It refuses the first point that's outside, red before blue, and no other.
-  claim if Polygon.new(boundary) succeeds {
+  // It accepts any convex boundary, and then refuses just the first point outside, red before blue.
+  claim if polygon.is_convex_boundary(boundary) { never fails BadBoundary(_) }
+  claim if not fails BadBoundary(_) {
     match first_outside(boundary, red, blue) {
       some(outside) => fails Outside(named) and named == outside
       none => succeeds

@@ -1,11 +1,17 @@
 // This file is only here for its proof, which follows a point from the caller's lists to the
 // regions that come back. The package's users can't import it.
 
-import ./geometry/polygon { is_within }
+import ./geometry/polygon { is_convex_boundary, is_within }
 import ./geometry/spot { Spot, spot_at, spot_offset }
-import ./halves { Line, Member, Point, Region, Tree, separates }
+import ./halves { Line, Member, Point, Region, Tree, halves_to_one, separates }
 
 pub fn divide_points(red: [Point], blue: [Point], boundary: [Point], count: Int) -> List<Region> {
+  // Any points inside a convex boundary can be divided, however large their coordinates are.
+  spec are_inside = every point in red + blue { is_within(boundary, spot_at(point)) }
+  claim if is_convex_boundary(boundary) and are_inside and halves_to_one(count) { succeeds }
+  claim terminates
+  claim never panics except ["deep recursion"]
+
   // Every point belongs to exactly one region.
   claim if succeeds {
     every index, point in red {

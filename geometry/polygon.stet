@@ -1,6 +1,6 @@
 // Convex polygons, kept exactly as the lines that bound them.
 
-part proofs/corners, proofs/boundary, proofs/clipping, proofs/reach
+part proofs/corners, proofs/boundary, proofs/acceptance, proofs/clipping, proofs/reach
 
 import ./crossing { Corner, Crossing, is_near }
 import ./line { Line, Point, mix_is_not_negative }
@@ -39,15 +39,19 @@ pub fn Polygon.new(boundary: [Point]) -> Polygon fails BadBoundary {
   }
 
   claim if succeeds { is_convex_walk(boundary, 1) or is_convex_walk(boundary, -1) }
+  claim if is_convex_boundary(boundary) { succeeds }
 
   steps = steps_around(boundary)
+  proof if is_convex_boundary(boundary) { convex_walk_passes(boundary, steps) }
   var edges = List<Line>(), turns_left = false, turns_right = false, reversals = 0
   for at, step in steps {
     invariant has_kept_turns(edges, steps, at)
     invariant every k in 0..at { turns_left or steps[k].turn_to(following(steps, k)) <= 0 }
     invariant every k in 0..at { turns_right or steps[k].turn_to(following(steps, k)) >= 0 }
     invariant reversals == range_list(0, at).count(k => reverses_after(steps, k))
-    invariant edges.is_empty() or turns_left or turns_right
+    invariant edges.is_empty() != (turns_left or turns_right)
+    invariant not turns_left or any k in 0..at { steps[k].turn_to(following(steps, k)) > 0 }
+    invariant not turns_right or any k in 0..at { steps[k].turn_to(following(steps, k)) < 0 }
 
     next = steps[(at + 1) % steps.size]
     prove next == following(steps, at)
@@ -76,12 +80,25 @@ pub fn Polygon.new(boundary: [Point]) -> Polygon fails BadBoundary {
 // Returns a line from each corner to the next, skipping any that repeat.
 fn steps_around(boundary: [Point]) -> List<Line> {
   claim is_walk_around(boundary, result)
+  claim every step in result { is_step_of(boundary, step) }
+  claim if result.is_empty() {
+    every corner in boundary { corner == boundary[0] }
+  }
+
+  claim if leaves_each_corner_once(boundary) { have_distinct_starts(result) }
 
   var steps = List<Line>()
   for at, from in boundary {
     spec here = if at < boundary.size { boundary.get(at) } else { boundary.first() }
 
     invariant is_chain(steps)
+    invariant every step in steps {
+      any k in 0..at {
+        step.from == boundary[k] and step.to == following(boundary, k)
+      }
+    }
+
+    invariant if leaves_each_corner_once(boundary) { have_distinct_starts(steps) }
     invariant boundary.is_empty()
       or if steps.is_empty() {
         here == boundary[0]
@@ -244,6 +261,27 @@ spec fn ring_covers(edges: [Line], spot: Spot) -> Bool {
 pub spec fn is_within(points: [Point], spot: Spot) -> Bool {
   every line: Line {
     if every point in points { line.offset(point) >= 0 } { spot_offset(line, spot) >= 0 }
+  }
+}
+
+// It goes once around a convex shape that has some area.
+pub spec fn is_convex_boundary(boundary: [Point]) -> Bool {
+  opaque
+
+  (is_convex_walk(boundary, 1) or is_convex_walk(boundary, -1))
+    and leaves_each_corner_once(boundary)
+    and every line: Line {
+      any corner in boundary { line.offset(corner) != 0 }
+    }
+}
+
+spec fn leaves_each_corner_once(boundary: [Point]) -> Bool {
+  every j in 0..boundary.size {
+    every i in 0..j {
+      boundary[i] != boundary[j]
+        or boundary[i] == following(boundary, i)
+        or boundary[j] == following(boundary, j)
+    }
   }
 }
 
