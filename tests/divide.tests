@@ -122,6 +122,21 @@ fn outlines(tree: Tree) -> List<Text> {
   tree.regions().map(region => region.corners().map(corner => "{corner}").sorted().join(" "))
 }
 
+fn points_of(tree: Tree) -> List<(List<Point>, List<Point>)> {
+  tree.regions().map(region => (region.red.map(m => m.point), region.blue.map(m => m.point)))
+}
+
+test "the order of the input changes no region, however deep" {
+  var rng = random.new(4)
+  var red = each(Layout.all).points(60, edit rng), blue = each(Layout.all).points(41, edit rng)
+  boundary = box(Int.min_value(), Int.max_value())
+  first = Region.new(red, blue, boundary).divide(8)
+  rng.shuffle(edit red)
+  rng.shuffle(edit blue)
+  second = Region.new(red, blue, boundary).divide(8)
+  expect outlines(first) == outlines(second) and points_of(first) == points_of(second)
+}
+
 test "one kind or none is divided into squares, and not into strips" {
   red = if each(true, false) { [at(1, 1), at(7, 1), at(7, 7), at(1, 7)] } else { List<Point>() }
   expect outlines(Region.new(red, [], box(0, 8)).divide(4)) == [
