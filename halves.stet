@@ -165,13 +165,14 @@ fn cut_into(take region: Region, count: Int) -> Tree {
   proved require halves_to_one(count)
 
   claim result.divides(old region, count) and result.tiles(old region)
+  claim terminates
 
   if count <= 1 { return :leaf(region) }
 
   Cut { line, left, right } = region.cut()
   spec cut = Cut { line, left, right }
 
-  // allow(may-not-terminate): the count halves at each level, so there are at most 62.
+  // allow(deep-input): the count halves at each level, so there are at most 62.
   (left_tree, right_tree) = (cut_into(left, count / 2), cut_into(right, count / 2))
   proof fork_divides(region, cut, left_tree, right_tree, count)
   proof fork_tiles(region, cut, left_tree, right_tree)

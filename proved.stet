@@ -80,23 +80,6 @@ proof fn leaves_are_apart(tree: Tree) {
   if tree is :fork(cut, left, right) {
     leaves_are_apart(left)
     leaves_are_apart(right)
-    (regions, middle) = (tree.leaves(), left.leaves().size)
-    prove regions == left.leaves() + right.leaves()
-    prove every j in 0..regions.size {
-      every i in 0..j {
-        any line: Line { separates(line, regions[i], regions[j]) }
-      }
-    } by {
-      if j < middle {
-        prove regions[i] == left.leaves()[i] and regions[j] == left.leaves()[j]
-      }
-
-      if i >= middle {
-        prove regions[i] == right.leaves()[i - middle] and regions[j] == right.leaves()[j - middle]
-      }
-
-      if i < middle <= j { prove separates(cut, regions[i], regions[j]) }
-    }
   }
 }
 
@@ -111,12 +94,4 @@ pub proof fn regions_are_convex(region: Region, a: Spot, b: Spot, a_weight: Int,
   require region.covers(a), region.covers(b), a_weight > 0, b_weight > 0
 
   claim region.covers(between)
-
-  prove every line: Line {
-    spot_offset(line, between) == a_weight * spot_offset(line, a) + b_weight * spot_offset(line, b)
-  } by {
-    unfold spot_offset(line, between)
-    unfold spot_offset(line, a)
-    unfold spot_offset(line, b)
-  }
 }

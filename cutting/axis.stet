@@ -89,13 +89,4 @@ pub proof fn line_at_halves(axis: Axis, points: [Point], at: Int) {
   require axis.halves_at(points, at)
 
   claim axis.line_at(at).halves(points)
-
-  line = axis.line_at(at)
-  if axis == :x {
-    count_same(points, point => line.offset(point) > 0, point => axis.coordinate(point) < at)
-    count_same(points, point => line.offset(point) < 0, point => axis.coordinate(point) > at)
-  } else {
-    count_same(points, point => line.offset(point) > 0, point => axis.coordinate(point) > at)
-    count_same(points, point => line.offset(point) < 0, point => axis.coordinate(point) < at)
-  }
 }

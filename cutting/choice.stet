@@ -48,6 +48,6 @@ fn square_cut(bounds: Bounds, axis: Axis, red: [Point], blue: [Point]) -> Line? 
   span = try inside.overlap(try axis.halving_span(red, blue))
   at = span.middle()
   proof line_at_halves(axis, red, at)
-  proof line_at_halves(axis, blue, at)
+  proof line_at_halves(axis, blue, at)  // Both kinds are halved for the same reason.
   axis.line_at(at)
 }

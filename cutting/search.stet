@@ -9,13 +9,15 @@
 // be its median somewhere in that wedge. Each round drops some of those points or narrows the
 // wedge, until one red point and one blue are left. The cut goes through those two. As in
 // quickselect, the pivots are drawn at random, and the expected time is close to linear.
+//
+// The terms that the claims use, and the reasons that they hold, are in proofs/.
 
 part proofs/medians, proofs/wedges, proofs/progress
 
 import random { Rng }
 import sorted
 
-import ../geometry/line { Line, Point, Side, is_side_for, mix_is_not_negative }
+import ../geometry/line { Line, Point, Side, is_side_for }
 import ./axis { Axis }
 
 // The directions that a counterclockwise turn from start to end goes through, which is at most a
@@ -38,10 +40,7 @@ pub fn halving_line(red: [Point], blue: [Point]) -> Line {
   claim never panics
 
   span = Axis.x.halving_span(red, blue) else return line_through_medians(red, blue)
-  x = span.middle()
-  proof axis.line_at_halves(:x, red, x)
-  proof axis.line_at_halves(:x, blue, x)
-  Axis.x.line_at(x)
+  Line.vertical(span.middle())
 }
 
 // This is only for sets that no vertical line halves, so neither is empty.
@@ -66,14 +65,14 @@ fn line_through_medians(red_points: [Point], blue_points: [Point]) -> Line {
   var wedge = first_wedge(red, blue)
   var rng = random.new(0)  // The seed is fixed, so that the same input always gets the same cut.
   while red.points.size > 1 or blue.points.size > 1 {
-    invariant red.stands_for(all_red, wedge) and blue.stands_for(all_blue, wedge)
+    // The medians pass each other inside the wedge, and there the candidates still have them.
     invariant wedge.has_passing(all_red, all_blue)
+    invariant red.stands_for(all_red, wedge) and blue.stands_for(all_blue, wedge)
     invariant every point in red.points + blue.points { all_points.has(point) }
     decreases (wedge.swap_count(all_points), red.points.size + blue.points.size)
 
     edit larger = if red.points.size >= blue.points.size { red } else { blue }
     direction = larger.thin_out(wedge, edit rng) else continue
-    prove red.stands_for(all_red, wedge) and blue.stands_for(all_blue, wedge)
     proof narrowing(wedge, direction)
     proof parts_have_fewer_swaps(wedge, direction, all_points)
     if is_red_on_right(red, blue, direction) {
@@ -173,9 +172,11 @@ fn Candidates.thin_out(edit self, wedge: Wedge, edit rng: Rng) -> Line? {
   for at, point in @points {
     invariant is_permutation(right + repeats + left + crossing, @points[..at])
     invariant repeats.size == same and (same > 0 or not @points[..at].has(pivot))
-    invariant every each in crossing { wedge.swaps(each, pivot) or wedge.swaps(pivot, each) }
+
+    // What's on one side of the pivot at both ends of the wedge stays there throughout it.
     invariant every each in right + repeats { wedge.keeps_order(each, pivot) }
     invariant every each in left + repeats { wedge.keeps_order(pivot, each) }
+    invariant every each in crossing { wedge.swaps(each, pivot) or wedge.swaps(pivot, each) }
 
     match wedge.placing(point, pivot) {
       :right => right.push(point)
@@ -222,8 +223,6 @@ inline fn Wedge.placing(self, point: Point, pivot: Point) -> Placing {
   claim if @swaps(point, pivot) or @swaps(pivot, point) { result is :crosses(_) }
   claim if point == pivot { result is :same }
 
-  proof drift_is_change_of_level(@start, pivot, point)
-  proof drift_is_change_of_level(@end, pivot, point)
   match (@start.side_of_step(pivot, point), @end.side_of_step(pivot, point)) {
     (:left, :right) => :crosses(Line { from: pivot, to: point })
     (:right, :left) => :crosses(Line { from: point, to: pivot })

@@ -17,12 +17,9 @@ pub inline fn nth<T: Plain>(edit items: [T], rank: Size, before: fn(T, T) -> Boo
   if not is_split_at(items, rank, before) { items.sort_with(before) }
 
   spec chosen = items[rank]
-  prove every i in 0..=rank { not before(chosen, items[i]) }
-  prove every i in rank..items.size { not before(items[i], chosen) }
   prove items[rank..].count(item => before(item, chosen)) == 0
   prove items[..rank + 1].count(item => before(chosen, item)) == 0
   prove items.count(item => before(item, chosen)) <= rank
-  prove items.count(item => before(chosen, item)) < items.size - rank
   items[rank]
 }
 

@@ -24,7 +24,6 @@ type Equation { a: Integer, b: Integer, c: Integer }
 fn Equation.new(line: Line) -> Equation {
   claim Form { a: result.a.value(), b: result.b.value(), c: result.c.value() } == form_of(line)
 
-  proof unfold form_of(line)
   Equation {
     a: Integer.from_i128(i128(line.from.y) - line.to.y),
     b: Integer.from_i128(i128(line.to.x) - line.from.x),
@@ -39,7 +38,6 @@ pub fn Crossing.new(first: Line, second: Line) -> Crossing {
 
   claim is_corner(result.spot(), first, second)
 
-  proof turns_agree(first, second)
   (p, q) = (Equation.new(first), Equation.new(second))
   Crossing {
     x: p.b.mul(q.c).sub(q.b.mul(p.c)),
@@ -51,7 +49,6 @@ pub fn Crossing.new(first: Line, second: Line) -> Crossing {
 pub fn Crossing.is_right_of(self, line: Line) -> Bool {
   claim result == (spot_offset(line, @spot()) < 0)
 
-  proof unfold spot_offset(line, @spot())
   equation = Equation.new(line)
   equation.a.mul(@x).add(equation.b.mul(@y)).add(equation.c.mul(@scale)).sign() < 0
 }

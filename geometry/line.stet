@@ -100,10 +100,3 @@ pub spec fn Line.halves(self, points: [Point]) -> Bool {
   2 * points.count(point => @offset(point) > 0) <= points.size
     and 2 * points.count(point => @offset(point) < 0) <= points.size
 }
-
-// Most facts about sides come down to this, with a multiple of one offset as a mix of two others.
-pub proof fn mix_is_not_negative(scale: Int, mix: Int, a: Int, x: Int, b: Int, y: Int) {
-  require scale * mix == a * x + b * y, scale > 0, a >= 0, x >= 0, b >= 0, y >= 0
-
-  claim mix >= 0
-}

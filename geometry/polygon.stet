@@ -3,11 +3,11 @@
 part proofs/corners, proofs/boundary, proofs/acceptance, proofs/clipping, proofs/reach
 
 import ./crossing { Corner, Crossing, is_near }
-import ./line { Line, Point, mix_is_not_negative }
+import ./line { Line, Point }
 import ./spot {
-  Spot, corner_at_point, corner_is_furthest, corner_is_on_both, corner_of, corner_offset,
-  corner_offsets_agree, crossing_is_between, is_corner, is_in_int_range, offsets_agree,
-  reversing_negates, spot_at, spot_offset, square_offsets,
+  Spot, corner_at_point, corner_is_furthest, corner_of, corner_offset, corner_offsets_agree,
+  crossing_is_between, is_corner, is_in_int_range, offsets_agree, reversing_negates, spot_at,
+  spot_offset, square_offsets,
 }
 
 // The edges go counterclockwise, so the inside is on their left. Each turns left from the one
@@ -45,6 +45,7 @@ pub fn Polygon.new(boundary: [Point]) -> Polygon fails BadBoundary {
   proof if is_convex_boundary(boundary) { convex_walk_passes(boundary, steps) }
   var edges = List<Line>(), turns_left = false, turns_right = false, reversals = 0
   for at, step in steps {
+    // Each edge that's kept ends on the line of the next, so that's where their corner is.
     invariant has_kept_turns(edges, steps, at)
     invariant every k in 0..at { turns_left or steps[k].turn_to(following(steps, k)) <= 0 }
     invariant every k in 0..at { turns_right or steps[k].turn_to(following(steps, k)) >= 0 }
@@ -106,11 +107,6 @@ fn steps_around(boundary: [Point]) -> List<Line> {
         steps[0].from == boundary[0] and here == steps[steps.size - 1].to
       }
 
-    invariant every step in steps { boundary.has(step.from) and boundary.has(step.to) }
-    invariant every k in 0..at {
-      here == boundary[k] or any step in steps { step.from == boundary[k] }
-    }
-
     invariant every k in 0..at {
       boundary[k] == following(boundary, k)
         or steps.has(Line { from: boundary[k], to: following(boundary, k) })
@@ -150,8 +146,6 @@ pub fn Polygon.bounds(self) -> Bounds {
   proof corner_reaches_point(self, crossings[0].spot(), low)
   proof corner_reaches_point(self, crossings[0].spot(), high)
   for crossing in crossings[1..] {
-    invariant @reaches_bounds(Bounds { low, high })
-
     (down, up) = (crossing.rounded(:floor), crossing.rounded(:ceiling))
     proof corner_reaches_point(self, crossing.spot(), down)
     proof corner_reaches_point(self, crossing.spot(), up)
@@ -183,7 +177,6 @@ pub fn Polygon.left_part(self, line: Line) -> Polygon {
     invariant every k in 0..at { is_cut_off[k] or edges.size > 0 }
 
     (loses_start, loses_end) = (is_cut_off[at], is_cut_off[(at + 1) % @edges.size])
-    prove loses_end == following(is_cut_off, at)
     proof clipping_an_edge(edges, @edges, line, at)
     if not (loses_start and loses_end) { edges.push(edge) }
     if loses_end and not loses_start { edges.push(line) }

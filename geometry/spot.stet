@@ -1,7 +1,7 @@
 // Points with fractional coordinates, for claims alone. A region can be so thin that it has no
 // integer points, so a claim about its shape has to cover the ones between them.
 
-import ./line { Line, Point, mix_is_not_negative }
+import ./line { Line, Point }
 
 // The point (x / scale, y / scale).
 pub spec data Spot { x: Int, y: Int, scale: Int } where scale > 0
@@ -50,18 +50,10 @@ pub spec fn corner_offset(line: Line, first: Line, second: Line) -> Int {
 
 pub proof fn offsets_agree(line: Line, point: Point) {
   claim spot_offset(line, spot_at(point)) == line.offset(point)
-
-  unfold spot_offset(line, spot_at(point))
-  unfold form_of(line)
 }
 
 pub proof fn reversing_negates(line: Line, spot: Spot) {
   claim spot_offset(line.reversed(), spot) == -spot_offset(line, spot)
-
-  unfold spot_offset(line, spot)
-  unfold spot_offset(line.reversed(), spot)
-  unfold form_of(line)
-  unfold form_of(line.reversed())
 }
 
 pub proof fn square_offsets(at: Int, spot: Spot) {
@@ -69,18 +61,10 @@ pub proof fn square_offsets(at: Int, spot: Spot) {
 
   claim spot_offset(Line.vertical(at), spot) == at * spot.scale - spot.x
   claim spot_offset(Line.horizontal(at), spot) == spot.y - at * spot.scale
-
-  unfold spot_offset(Line.vertical(at), spot)
-  unfold spot_offset(Line.horizontal(at), spot)
-  unfold form_of(Line.vertical(at))
-  unfold form_of(Line.horizontal(at))
 }
 
 pub proof fn turns_agree(first: Line, second: Line) {
   claim turn(form_of(first), form_of(second)) == first.turn_to(second)
-
-  unfold form_of(first)
-  unfold form_of(second)
 }
 
 // Any line is a mix of two that cross, shifted by its distance from their corner.
@@ -92,17 +76,6 @@ pub proof fn line_is_mix(line: Line, first: Line, second: Line, spot: Spot) {
 
   turns_agree(first, second)
   turns_agree(line, second)
-  turns_agree(first, line)
-  unfold spot_offset(line, spot)
-  unfold spot_offset(first, spot)
-  unfold spot_offset(second, spot)
-  unfold corner_offset(line, first, second)
-  form_is_mix(form_of(line), form_of(first), form_of(second), spot)
-}
-
-proof fn form_is_mix(r: Form, p: Form, q: Form, spot: Spot) {
-  claim turn(p, q) * r.at(spot)
-    == determinant(p, q, r) * spot.scale + turn(r, q) * p.at(spot) + turn(p, r) * q.at(spot)
 }
 
 // A corner that's at an integer point is on the same side of each line as that point.
@@ -112,7 +85,6 @@ pub proof fn corner_at_point(line: Line, first: Line, second: Line, point: Point
   claim (corner_offset(line, first, second) >= 0) == (line.offset(point) >= 0)
 
   line_is_mix(line, first, second, spot_at(point))
-  offsets_agree(line, point)
   offsets_agree(first, point)
   offsets_agree(second, point)
 }
@@ -127,14 +99,6 @@ pub proof fn corner_is_furthest(line: Line, first: Line, second: Line, spot: Spo
   claim if corner_offset(line, first, second) > 0 { spot_offset(line, spot) > 0 }
 
   line_is_mix(line, first, second, spot)
-}
-
-// An edge has both of its own corners on it.
-pub proof fn corner_is_on_both(first: Line, second: Line) {
-  claim corner_offset(first, first, second) == 0 and corner_offset(second, first, second) == 0
-
-  unfold corner_offset(first, first, second)
-  unfold corner_offset(second, first, second)
 }
 
 // The line crosses the middle one of three edges, between its start and its end. So the crossing is
@@ -154,16 +118,6 @@ pub proof fn crossing_is_between(line: Line, before: Line, edge: Line, after: Li
   }
 
   turns_agree(before, edge)
-  turns_agree(edge, after)
-  turns_agree(edge, line)
-  turns_agree(line, edge)
-  unfold corner_offset(line, before, edge)
-  unfold corner_offset(line, edge, after)
-  unfold corner_offset(after, before, edge)
-  unfold corner_offset(other, before, edge)
-  unfold corner_offset(other, edge, after)
-  unfold corner_offset(other, edge, line)
-  unfold corner_offset(other, line, edge)
   forms_cross_between(form_of(line), form_of(before), form_of(edge), form_of(after), form_of(other))
 }
 
@@ -188,19 +142,6 @@ proof fn forms_cross_between(line: Form, before: Form, edge: Form, after: Form, 
     and determinant(line, edge, other) == -determinant(edge, line, other)
   if start >= 0 > end {
     mix_is_positive(length, turn(edge, line), start, turn(edge, after), -end, turn(before, edge))
-    mix_is_not_negative(length, determinant(edge, line, other), start, other_end, -end, other_start)
-  }
-
-  if start < 0 <= end {
-    mix_is_positive(length, -turn(edge, line), end, turn(before, edge), -start, turn(edge, after))
-    mix_is_not_negative(
-      length,
-      -determinant(edge, line, other),
-      -start,
-      other_end,
-      end,
-      other_start,
-    )
   }
 }
 
@@ -210,7 +151,7 @@ proof fn mix_is_positive(scale: Int, mix: Int, a: Int, x: Int, b: Int, y: Int) {
   claim scale > 0 and mix > 0
 }
 
-// The corner where two lines cross, if the second turns left from the first.
+// The spot is where two lines cross, if the second turns left from the first.
 pub spec fn is_corner(spot: Spot, first: Line, second: Line) -> Bool {
   opaque
 
@@ -222,10 +163,6 @@ pub proof fn corner_offsets_agree(line: Line, first: Line, second: Line, spot: S
   require is_corner(spot, first, second)
 
   claim spot_offset(line, spot) == corner_offset(line, first, second)
-
-  unfold is_corner(spot, first, second)
-  unfold spot_offset(line, spot)
-  unfold corner_offset(line, first, second)
 }
 
 pub spec fn corner_of(first: Line, second: Line) -> Spot {

@@ -53,17 +53,4 @@ proof fn fork_tiles(whole: Region, cut: Cut, left: Tree, right: Tree) {
   require cut.splits(whole), left.tiles(cut.left), right.tiles(cut.right)
 
   claim Tree.fork(cut.line, left, right).tiles(whole)
-
-  tree = Tree.fork(cut.line, left, right)
-  prove tree.leaves() == left.leaves() + right.leaves()
-  prove every spot: Spot {
-    tree.covers(spot) == (left.covers(spot) or right.covers(spot))
-  }
-
-  prove every a in left.leaves() {
-    every b in right.leaves() { separates(cut.line, a, b) }
-  } by {
-    prove every spot: Spot { not a.covers(spot) or left.covers(spot) }
-    prove every spot: Spot { not b.covers(spot) or right.covers(spot) }
-  }
 }

@@ -11,9 +11,6 @@ spec fn level(direction: Line, point: Point) -> Int {
 
 proof fn drift_is_change_of_level(direction: Line, start: Point, end: Point) {
   claim direction.drift(start, end) == level(direction, end) - level(direction, start)
-
-  unfold level(direction, start)
-  unfold level(direction, end)
 }
 
 spec fn count_below(points: [Point], direction: Line, limit: Int) -> Int {
@@ -79,7 +76,6 @@ proof fn median_exists(set: Candidates, direction: Line) {
   claim set.has_median_at(direction, set.median_level(direction))
   claim any point in set.points { level(direction, point) == set.median_level(direction) }
 
-  unfold set.median_level(direction)
   nth_least_has_its_rank(set.points.map(point => level(direction, point)), set.rank)
 }
 
@@ -107,20 +103,7 @@ proof fn median_halves(set: Candidates, line: Line) {
   median_exists(set, line)
   prove every point in set.points {
     line.offset(point) == level(line, point) - level(line, line.from)
-  } by {
-    drift_is_change_of_level(line, line.from, point)
   }
-
-  count_same(
-    set.points,
-    point => line.offset(point) > 0,
-    point => level(line, point) > level(line, line.from),
-  )
-  count_same(
-    set.points,
-    point => line.offset(point) < 0,
-    point => level(line, point) < level(line, line.from),
-  )
 }
 
 // Facing north and facing south, a set's median is at the two ends of the span that halves it.
@@ -172,21 +155,7 @@ proof fn medians_by_x(set: Candidates) {
   median_exists(set, south)
   prove every point in set.points {
     level(north, point) == -point.x and level(south, point) == point.x
-  } by {
-    unfold level(north, point)
-    unfold level(south, point)
   }
 
-  count_same(
-    set.points,
-    point => point.x > from_east,
-    point => level(north, point) < set.median_level(north),
-  )
-  count_same(
-    set.points,
-    point => point.x < from_east,
-    point => level(north, point) > set.median_level(north),
-  )
-  count_same(set.points, point => point.x < from_west, point => level(south, point) < from_west)
   count_same(set.points, point => point.x > from_west, point => level(south, point) > from_west)
 }

@@ -48,6 +48,5 @@ proof fn one_swap_fewer(wedge: Wedge, part: Wedge, pair: Line, points: [Point]) 
 
   claim part.swap_count(points) < wedge.swap_count(points)
 
-  prove every a in points { part.swaps_with(a, points) <= wedge.swaps_with(a, points) }
   prove part.swaps_with(pair.from, points) < wedge.swaps_with(pair.from, points)
 }

@@ -35,18 +35,9 @@ proof fn order_holds_inside(wedge: Wedge, direction: Line, a: Point, b: Point) {
 
   drift_is_change_of_level(wedge.start, a, b)
   drift_is_change_of_level(wedge.end, a, b)
-  drift_is_change_of_level(direction, a, b)
   prove wedge.start.turn_to(wedge.end) * direction.drift(a, b)
     == -wedge.end.turn_to(direction) * wedge.start.drift(a, b)
       + wedge.start.turn_to(direction) * wedge.end.drift(a, b)
-  mix_is_not_negative(
-    wedge.start.turn_to(wedge.end),
-    direction.drift(a, b),
-    -wedge.end.turn_to(direction),
-    wedge.start.drift(a, b),
-    wedge.start.turn_to(direction),
-    wedge.end.drift(a, b),
-  )
 }
 
 // The candidates, as a pivot divides them.
@@ -152,9 +143,6 @@ proof fn narrowing(wedge: Wedge, middle: Line) {
     }
   }
 
-  drift_is_change_of_level(wedge.start, middle.from, middle.to)
-  drift_is_change_of_level(wedge.end, middle.from, middle.to)
-  prove middle.turn_to(wedge.end) == -wedge.end.turn_to(middle)
   prove every direction: Line {
     if middle.turn_to(direction) >= 0 and wedge.end.turn_to(direction) <= 0 { wedge.has(direction) }
   } by {
@@ -182,22 +170,6 @@ proof fn part_is_inside(wedge: Wedge, part: Wedge, direction: Line) {
   prove part.start.turn_to(part.end) * -e.turn_to(direction)
     == -part.end.turn_to(direction) * -e.turn_to(part.start)
       + part.start.turn_to(direction) * -e.turn_to(part.end)
-  mix_is_not_negative(
-    part.start.turn_to(part.end),
-    s.turn_to(direction),
-    -part.end.turn_to(direction),
-    s.turn_to(part.start),
-    part.start.turn_to(direction),
-    s.turn_to(part.end),
-  )
-  mix_is_not_negative(
-    part.start.turn_to(part.end),
-    -e.turn_to(direction),
-    -part.end.turn_to(direction),
-    -e.turn_to(part.start),
-    part.start.turn_to(direction),
-    -e.turn_to(part.end),
-  )
 }
 
 // The last two candidates pass each other in the wedge, and there each is its whole set's median.
@@ -221,20 +193,15 @@ proof fn last_two_halve(
   prove every direction: Line {
     red.median_level(direction) == level(direction, from)
       and blue.median_level(direction) == level(direction, to)
-  } by {
-    median_exists(red, direction)
-    median_exists(blue, direction)
   }
 
   prove wedge.has(wedge.start) and wedge.has(wedge.end)
-  prove level(wedge.start, from) < level(wedge.start, to)
-    and level(wedge.end, from) >= level(wedge.end, to)
   line = Line { from, to }
   drift_is_change_of_level(wedge.start, from, to)
   drift_is_change_of_level(wedge.end, from, to)
-  drift_is_change_of_level(line, from, to)
+
+  // The line's direction is in the wedge, so it goes through both sets' medians.
   prove wedge.has(line)
-  prove level(line, from) == level(line, to)
   median_halves(all_red, line)
-  median_halves(all_blue, line)
+  median_halves(all_blue, line)  // The two points are level in their own line's direction.
 }

@@ -79,16 +79,8 @@ proof fn reverses_twice(boundary: [Point], steps: [Line], way: Int) {
   } by {
     end = if is_rising(steps[at]) { last } else { first }
     reversal_is_furthest(boundary, steps[at], following(steps, at), way, steps[end].to)
-    prove steps[at].to == steps[end].to
-    prove following(steps, at).from == following(steps, end).from
   }
 
-  prove reverses_after(steps, first) and reverses_after(steps, last) and first != last
-  count_same(
-    range_list(0, steps.size),
-    at => reverses_after(steps, at),
-    at => at == first or at == last,
-  )
   two_places(steps.size, first, last)
 }
 
@@ -125,10 +117,6 @@ proof fn loop_reverses_at_furthest(steps: [Line], sign: Int) {
   spec at = furthest(steps, sign, steps.size)
 
   claim is_rising(steps[at]) == (sign > 0) and is_rising(following(steps, at)) != (sign > 0)
-
-  prove previous(steps, at).to == steps[at].from
-  prove not is_beyond(previous(steps, at).to, steps[at].to, sign)
-  prove not is_beyond(following(steps, at).to, steps[at].to, sign)
 }
 
 // All the corners lie in the angle between the two steps, which opens away from where they head.
@@ -146,21 +134,14 @@ proof fn reversal_is_furthest(boundary: [Point], step: Line, next: Line, way: In
 
   (a_x, a_y) = (step.to.x - step.from.x, step.to.y - step.from.y)
   (b_x, b_y) = (next.to.x - next.from.x, next.to.y - next.from.y)
-  prove step.turn_to(next) == step.offset(next.to)
   prove every corner in boundary { step.turn_to(next) != 0 or step.offset(corner) == 0 } by {
     if step.turn_to(next) == 0 {
-      prove b_x * step.offset(corner)
-        == a_x * next.offset(corner) + step.turn_to(next) * (step.to.x - corner.x)
-      prove b_y * step.offset(corner)
-        == a_y * next.offset(corner) + step.turn_to(next) * (step.to.y - corner.y)
       u_turn_is_flat(a_x, a_y, b_x, b_y, way * step.offset(corner), way * next.offset(corner))
     }
   }
 
   (x, y, turn) = (point.x - step.to.x, point.y - step.to.y, way * step.turn_to(next))
   (p, q) = (way * step.offset(point), way * next.offset(point))
-  prove step.turn_to(next) * x == step.offset(point) * b_x - next.offset(point) * a_x
-  prove step.turn_to(next) * y == step.offset(point) * b_y - next.offset(point) * a_y
   if is_rising(step) {
     mix_is_rising(turn, -x, -y, p, -b_x, -b_y, q, a_x, a_y)
   } else {

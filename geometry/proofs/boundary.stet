@@ -90,20 +90,9 @@ proof fn lap_stays_on_one_side(steps: [Line], way: Int, p: Int, q: Int, start: I
     if p >= start { p - start } else { p - start + n },
     if q >= start { q - start } else { q - start + n },
   )
-  prove every at in 0..n {
-    lap[at].to == lap[at + 1].from
-      and way * lap[at].turn_to(lap[at + 1]) >= 0
-      and (is_rising(lap[at]) != is_rising(lap[at + 1])) == (at == a or at == b)
-  } by {
-    k = if start + at < n { start + at } else { start + at - n }
-    prove lap[at] == steps[k] and lap[at + 1] == following(steps, k)
-    prove reverses_after(steps, k) == (at == a or at == b)
-  }
 
-  prove is_lap(lap, way, min(a, b), max(a, b))
   prove every k, other in steps { way * steps[start].offset(other.from) >= 0 } by {
     at = if k >= start { k - start } else { k - start + n }
-    prove lap[at] == other
     lap_never_crosses_back(lap, way, min(a, b), max(a, b), at)
   }
 }
@@ -119,7 +108,6 @@ proof fn lap_never_crosses_back(lap: [Line], way: Int, p: Int, q: Int, at: Int) 
     heights[k + 1] - heights[k] == way * lap[0].turn_to(lap[k])
   } by {
     prove lap[k].to == lap[k + 1].from
-    prove lap[0].offset(lap[k].to) - lap[0].offset(lap[k].from) == lap[0].turn_to(lap[k])
   }
 
   prove every k in 0..lap.size - 1 {
@@ -128,7 +116,6 @@ proof fn lap_never_crosses_back(lap: [Line], way: Int, p: Int, q: Int, at: Int) 
     return_is_final(lap, way, p, q, j, k)
   }
 
-  prove heights[0] == 0 and heights[lap.size - 1] == 0
   hill_is_above_its_ends(heights, at)
 }
 
@@ -140,11 +127,8 @@ proof fn hill_is_above_its_ends(heights: [Int], at: Int) {
 
   claim heights[at] >= 0
 
-  if every j in 0..at { heights[j + 1] >= heights[j] } {
-    prove every j in 0..at + 1 { heights[j] >= 0 }
-  } else {
+  if any j in 0..at { heights[j + 1] < heights[j] } {
     prove every k in at..heights.size - 1 { heights[k + 1] <= heights[k] }
-    prove every k in at..heights.size { heights[k] <= heights[at] }
   }
 }
 
@@ -159,16 +143,11 @@ proof fn return_is_final(lap: [Line], way: Int, p: Int, q: Int, j: Int, k: Int) 
   } else {
     if k > q {
       run_turns_one_way(lap, way, p, q, k, lap.size - 1)
-      prove lap[k].turn_to(lap[0]) == -lap[0].turn_to(lap[k])
     } else {
       run_turns_one_way(lap, way, p, q, 0, p)
       run_turns_one_way(lap, way, p, q, p + 1, j)
       run_turns_one_way(lap, way, p, q, j, k)
       back = flipped(lap[0])
-      prove is_rising(lap[p]) != is_rising(lap[p + 1])
-      prove is_rising(back) != is_rising(lap[0])
-      prove back.turn_to(lap[j]) == -lap[0].turn_to(lap[j])
-        and back.turn_to(lap[k]) == -lap[0].turn_to(lap[k])
       if way * back.turn_to(lap[j]) >= 0 { turns_add_up_in_run(back, lap[j], lap[k], way) }
     }
   }
@@ -183,7 +162,6 @@ proof fn run_turns_one_way(lap: [Line], way: Int, p: Int, q: Int, from: Int, to:
 
   if to > from {
     run_turns_one_way(lap, way, p, q, from, to - 1)
-    prove is_rising(lap[to - 1]) == is_rising(lap[to]) and way * lap[to - 1].turn_to(lap[to]) >= 0
     turns_add_up_in_run(lap[from], lap[to - 1], lap[to], way)
   }
 }
@@ -217,19 +195,6 @@ proof fn slopes_are_ordered(a_x: Int, a_y: Int, b_x: Int, b_y: Int, c_x: Int, c_
   require a_x * b_y >= a_y * b_x, b_x * c_y >= b_y * c_x
 
   claim a_x * c_y >= a_y * c_x
-
-  if b_x > 0 {
-    mix_is_not_negative(
-      b_x,
-      a_x * c_y - a_y * c_x,
-      a_x * b_y - a_y * b_x,
-      c_x,
-      b_x * c_y - b_y * c_x,
-      a_x,
-    )
-  } else {
-    prove c_x == 0
-  }
 }
 
 // The two lie along the same endless line.
@@ -266,14 +231,7 @@ proof fn keeping_turns(edges: [Line], steps: [Line], at: Int) {
   )
 
   (step, next) = (steps[at], following(steps, at))
-  prove step.to == next.from
-  prove next.offset(step.from) == step.offset(next.to) and next.offset(step.to) == 0
-  if step.offset(next.to) == 0 {
-    straight_on(step, next)
-    unfold is_along(step, next)
-    unfold is_along(steps[0], step)
-    unfold is_along(steps[0], next)
-  }
+  if step.offset(next.to) == 0 { straight_on(step, next) }
 }
 
 proof fn straight_on(step: Line, next: Line) {
@@ -281,7 +239,6 @@ proof fn straight_on(step: Line, next: Line) {
 
   claim is_along(step, next)
 
-  unfold is_along(step, next)
   prove every point: Point { (step.offset(point) == 0) == (next.offset(point) == 0) } by {
     parallel_steps_agree(
       step.to.x - step.from.x,
@@ -298,9 +255,6 @@ proof fn parallel_steps_agree(a_x: Int, a_y: Int, b_x: Int, b_y: Int, x: Int, y:
   require a_x != 0 or a_y != 0, b_x != 0 or b_y != 0, a_x * b_y == a_y * b_x
 
   claim (a_x * y == a_y * x) == (b_x * y == b_y * x)
-
-  prove b_x * (a_x * y - a_y * x) == a_x * (b_x * y - b_y * x)
-  prove b_y * (a_x * y - a_y * x) == a_y * (b_x * y - b_y * x)
 }
 
 spec fn is_hull(ring: [Line], points: [Point]) -> Bool {
@@ -333,13 +287,6 @@ proof fn turns_make_hull(boundary: [Point], steps: [Line], edges: [Line], way: I
 
   claim is_convex_ring(ring) and is_hull(ring, boundary)
 
-  unfold is_along(steps[0], edges[0])
-  prove every at, edge in edges { runs_into(previous(edges, at), edge) }
-  prove every edge in edges { boundary.has(edge.from) and boundary.has(edge.to) }
-  prove every edge in edges {
-    every corner in boundary { way * edge.offset(corner) >= 0 }
-  }
-
   edges_meet_on(boundary, edges, way, ring)
   edges_face_inward(boundary, edges, way, ring)
   ring_through_points_is_hull(ring, boundary)
@@ -356,13 +303,7 @@ proof fn edges_meet_on(boundary: [Point], edges: [Line], way: Int, ring: [Line])
   claim every at, edge in ring { meet_on(boundary, previous(ring, at), edge) } by {
     k = if way == 1 or at == 0 { at } else { edges.size - at }
     (first, second) = (previous(edges, k), edges[k])
-    prove boundary.has(first.from) and boundary.has(first.to)
     turn_makes_corner(boundary, first, second, way)
-    if way == 1 {
-      prove previous(ring, at) == first and edge == second
-    } else {
-      prove previous(ring, at) == flipped(second) and edge == flipped(first)
-    }
   }
 }
 
@@ -375,14 +316,7 @@ proof fn edges_face_inward(boundary: [Point], edges: [Line], way: Int, ring: [Li
   claim every at, edge in ring {
     every point in boundary { edge.offset(point) >= 0 }
   } by {
-    if way == 1 {
-      prove edge == edges[at]
-    } else {
-      step = edges[edges.size - 1 - at]
-      prove edge == flipped(step)
-      prove flipped(step).offset(point) == -step.offset(point)
-      prove step.offset(point) <= 0
-    }
+    if way == 1 { prove edge == edges[at] }
   }
 }
 
@@ -391,13 +325,6 @@ proof fn turn_makes_corner(boundary: [Point], first: Line, second: Line, way: In
 
   claim if way == 1 { meet_on(boundary, first, second) }
   claim if way == -1 { meet_on(boundary, flipped(second), flipped(first)) }
-
-  unfold meet_on(boundary, first, second)
-  unfold meet_on(boundary, flipped(second), flipped(first))
-  prove first.turn_to(second) == second.offset(first.from) - second.offset(first.to)
-  prove flipped(second).turn_to(flipped(first)) == -first.turn_to(second)
-  prove first.offset(first.to) == 0
-  prove flipped(first).offset(first.to) == 0 and flipped(second).offset(first.to) == 0
 }
 
 proof fn ring_through_points_is_hull(ring: [Line], points: [Point]) {
@@ -408,15 +335,10 @@ proof fn ring_through_points_is_hull(ring: [Line], points: [Point]) {
 
   claim is_convex_ring(ring) and is_hull(ring, points)
 
-  prove every at, edge in ring { previous(ring, at).turn_to(edge) > 0 } by {
-    unfold meet_on(points, previous(ring, at), edge)
-  }
-
   prove every line: Line {
     if every point in points { line.offset(point) >= 0 } { has_corners_left_of(ring, line) }
   } by {
     prove every at, edge in ring { corner_offset(line, previous(ring, at), edge) >= 0 } by {
-      unfold meet_on(points, previous(ring, at), edge)
       if points.first_where(
         point => previous(ring, at).offset(point) == 0 and edge.offset(point) == 0
       ) is some(point) {

@@ -48,7 +48,6 @@ proof fn clipping_an_edge(part: [Line], whole: [Line], line: Line, at: Int) {
     is_clipped_so_far(part + [whole[at]] + [line], whole, line, at + 1)
   }
 
-  prove previous(whole, next) == whole[at]
   new_corners_are_inside(whole, line, at, next)
 }
 
@@ -64,15 +63,7 @@ proof fn new_corners_are_inside(whole: [Line], line: Line, at: Int, next: Int) {
   claim if loses_end and not loses_start { meet_inside(whole, line, whole[at], line) }
 
   (before, edge, after) = (previous(whole, at), whole[at], whole[next])
-  unfold meet_inside(whole, line, before, edge)
-  unfold meet_inside(whole, line, line, edge)
-  unfold meet_inside(whole, line, edge, line)
-  prove every other in whole {
-    corner_offset(other, before, edge) >= 0 and corner_offset(other, edge, after) >= 0
-  }
 
-  corner_is_on_both(line, edge)
-  corner_is_on_both(edge, line)
   crossing_is_between(line, before, edge, after, edge)
   if loses_start and not loses_end {
     prove every other in whole { corner_offset(other, line, edge) >= 0 } by {
@@ -104,17 +95,16 @@ proof fn clipping_is_exact(part: [Line], whole: [Line], line: Line) {
     previous(part, at).turn_to(edge) > 0
       and corner_offset(line, previous(part, at), edge) >= 0
       and every other in whole { corner_offset(other, previous(part, at), edge) >= 0 }
-  } by {
-    unfold meet_inside(whole, line, previous(part, at), edge)
   }
 
-  prove is_ring(part) and has_corners_left_of(part, line)
   prove every edge in whole { has_corners_left_of(part, edge) }
   prove every spot: Spot {
     ring_covers(part, spot) == (ring_covers(whole, spot) and spot_offset(line, spot) >= 0)
   } by {
     if ring_covers(part, spot) {
       corners_bound_ring(part, line, spot)
+
+      // This is why the edges that were dropped aren't missed.
       prove every edge in whole { spot_offset(edge, spot) >= 0 } by {
         corners_bound_ring(part, edge, spot)
       }
@@ -125,15 +115,9 @@ proof fn clipping_is_exact(part: [Line], whole: [Line], line: Line) {
     ring_holds(part, point) == (ring_holds(whole, point) and line.offset(point) >= 0)
   } by {
     holding_is_covering(part, point)
-    holding_is_covering(whole, point)
-    offsets_agree(line, point)
   }
 }
 
 proof fn holding_is_covering(edges: [Line], point: Point) {
   claim ring_holds(edges, point) == ring_covers(edges, spot_at(point))
-
-  prove every edge in edges { spot_offset(edge, spot_at(point)) == edge.offset(point) } by {
-    offsets_agree(edge, point)
-  }
 }

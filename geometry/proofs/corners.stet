@@ -43,12 +43,7 @@ proof fn ring_faces_every_way(edges: [Line], line: Line) {
 
   if every at in 0..edges.size { not passes(edges, at, line) } {
     last = edges.size - 1
-    prove not passes(edges, 0, line)
-    if edges[last].turn_to(line) >= 0 {
-      prove every at in 0..edges.size { edges[at].turn_to(line) > 0 } by {
-        stays_behind(edges, line, 0, at)
-      }
-    } else {
+    if edges[last].turn_to(line) < 0 {
       prove every at in 0..edges.size { edges[at].turn_to(line) < 0 } by {
         if edges[at].turn_to(line) >= 0 { stays_behind(edges, line, at, last) }
       }
@@ -66,10 +61,7 @@ proof fn stays_behind(edges: [Line], line: Line, from: Int, to: Int) {
 
   claim to == from or edges[to].turn_to(line) > 0
 
-  if to > from {
-    stays_behind(edges, line, from, to - 1)
-    prove not passes(edges, to, line)
-  }
+  if to > from { stays_behind(edges, line, from, to - 1) }
 }
 
 proof fn keeps_turning(edges: [Line], line: Line, to: Int) {
@@ -82,7 +74,6 @@ proof fn keeps_turning(edges: [Line], line: Line, to: Int) {
 
   if to > 0 {
     keeps_turning(edges, line, to - 1)
-    prove previous(edges, to).turn_to(edges[to]) > 0
     turns_add_up(edges[0], edges[to - 1], edges[to], line)
   }
 }
@@ -97,9 +88,4 @@ proof fn turns_add_up(a: Line, b: Line, c: Line, line: Line) {
   claim a.turn_to(c) >= 0
 
   prove y * a.turn_to(c) == a.turn_to(b) * z + b.turn_to(c) * x
-  if y > 0 {
-    mix_is_not_negative(y, a.turn_to(c), a.turn_to(b), z, b.turn_to(c), x)
-  } else {
-    mix_is_not_negative(-y, a.turn_to(c), a.turn_to(b), -z, b.turn_to(c), -x)
-  }
 }

@@ -8,11 +8,6 @@ proof fn hull_is_in_range(points: [Point]) {
     square_offsets(low, spot)
     square_offsets(high, spot)
     reversing_negates(Line.vertical(low), spot)
-    reversing_negates(Line.horizontal(high), spot)
-    prove every point in points { Line.vertical(high).offset(point) >= 0 }
-    prove every point in points { Line.vertical(low).reversed().offset(point) >= 0 }
-    prove every point in points { Line.horizontal(low).offset(point) >= 0 }
-    prove every point in points { Line.horizontal(high).reversed().offset(point) >= 0 }
   }
 }
 
@@ -35,28 +30,12 @@ proof fn spot_reaches(shape: Polygon, spot: Spot, line: Line) {
 
   claim if spot_offset(line, spot) >= 0 { shape.reaches_left_of(line) }
   claim if spot_offset(line, spot) <= 0 { shape.reaches_left_of(flipped(line)) }
-
-  reversing_negates(line, spot)
-  prove line.reversed() == flipped(line)
-  unfold shape.reaches_left_of(line)
-  unfold shape.reaches_left_of(flipped(line))
 }
 
 proof fn corner_reaches_point(shape: Polygon, spot: Spot, point: Point) {
   require shape.covers(spot), is_near(spot, point)
 
   claim shape.reaches_bounds(Bounds { low: point, high: point })
-
-  prove every at: Int {
-    (at <= point.x or shape.reaches_left_of(Line.vertical(at)))
-      and (at >= point.x or shape.reaches_left_of(flipped(Line.vertical(at))))
-      and (at <= point.y or shape.reaches_left_of(flipped(Line.horizontal(at))))
-      and (at >= point.y or shape.reaches_left_of(Line.horizontal(at)))
-  } by {
-    square_offsets(at, spot)
-    spot_reaches(shape, spot, Line.vertical(at))
-    spot_reaches(shape, spot, Line.horizontal(at))
-  }
 }
 
 pub proof fn own_edge_meets(shape: Polygon) {
@@ -65,8 +44,6 @@ pub proof fn own_edge_meets(shape: Polygon) {
   (first, second) = (previous(shape.edges, 0), shape.edges[0])
   spot = corner_of(first, second)
   corners_are_covered(shape)
-  corner_is_on_both(first, second)
-  corner_offsets_agree(second, first, second, spot)
   spot_reaches(shape, spot, second)
 }
 
@@ -81,8 +58,6 @@ pub proof fn halving_line_meets(shape: Polygon, line: Line, points: [Point]) {
       and (line.offset(point) > 0 or shape.reaches_left_of(flipped(line)))
   } by {
     holding_is_covering(shape.edges, point)
-    offsets_agree(line, point)
-    spot_reaches(shape, spot_at(point), line)
   }
 
   prove any point in points { line.offset(point) >= 0 }
@@ -95,7 +70,6 @@ proof fn some_corner_is_kept(shape: Polygon, line: Line) {
   claim any at in 0..shape.edges.size { not starts_right_of(shape.edges, at, line) }
 
   (edges, back) = (shape.edges, flipped(line))
-  unfold shape.reaches_left_of(line)
   ring_faces_every_way(edges, back)
   prove every at, edge in edges {
     every spot: Spot {
@@ -106,9 +80,7 @@ proof fn some_corner_is_kept(shape: Polygon, line: Line) {
   } by {
     corner = corner_of(previous(edges, at), edge)
     prove line.reversed() == back
-    reversing_negates(line, spot)
     reversing_negates(line, corner)
-    corner_offsets_agree(line, previous(edges, at), edge, corner)
     corner_offsets_agree(back, previous(edges, at), edge, corner)
     corner_is_furthest(back, previous(edges, at), edge, spot)
   }
