@@ -19,7 +19,8 @@
 - The same points always get the same cuts. Reordering the input changes only the indexes.
 - The regions' totals of both kinds together also differ by at most one.
 - Where several lines would do, a region is cut by a vertical or horizontal one at a whole number,
-  if there's one that passes through it. One across its longer side comes first.
+  if there's one that passes through it. One across its longer side comes first, with the sides
+  measured to the whole numbers just beyond it, and a vertical one wins a tie.
 - With more regions than points, the cutting goes on, and some regions have no members. An empty
   region that no such square line passes through is cut along an edge.
 - A region lists its members in order of x, then y, then index. Its corners may start at any one.

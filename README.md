@@ -61,21 +61,47 @@ the lists of members, not `contains`, that say whose a point on a border is.
   adds about two seconds for a million points and a thousand edges.
 
 ## What's proved
-These hold of every call that returns, for every input.
-- After every cut, the two sides' counts differ by at most one for each kind, and no point is
-  strictly on the wrong side.
-- `divide` makes as many regions as you ask for, and none has two more of either kind than another.
-- Every point belongs to exactly one region, and that region `contains` it.
-- `cut` assigns the points on its line by the rule above.
+All of this is proved for every input, with coordinates anywhere in Int's range. proved.stet follows
+the caller's lists through `Region.new`, `divide` and `regions` to the regions that come back.
+
+**The line**
+- `halving_line` always ends, never panics, and returns a line that leaves at most half of each set
+  strictly on either side. The line of every `cut`, and every line in a tree, does the same for the
+  members that it divides.
 - `side_of` is exact and never overflows.
 
-The balance rests on the line leaving at most half of each set strictly on either side. That is
-**checked on every cut**, by a count that's proved right, and a line that failed it would be a panic.
+**The members**
+- After every cut, the two sides' counts differ by at most one for each kind, and no point is
+  strictly on the wrong side. The points on the line are assigned by the rule above.
+- `divide` makes as many regions as you ask for, and refuses just the counts that aren't powers of
+  two. No region has two more than another, of either kind or of both together.
+- Every point belongs to exactly one region, and that region `contains` it.
 
-These are **only tested**, with exact arithmetic, on small grids full of ties, at the ends of Int's
-range and on random sets:
-- The search always ends, and finds a line that passes the check. Nothing else panics.
-- `divide` makes the same cuts as repeated calls of `cut`.
-- The regions are convex and cover the boundary with no gap or overlap, and `corners()` outlines the
-  same shape that `contains` tests.
-- `Region.new` refuses just the boundaries and points that it should.
+**The shapes.** These cover every point with fractional coordinates too, so no sliver can escape them.
+- A new region is exactly the inside and the border of its boundary.
+- Each part of a cut is all of the region that's on the line or on its side of it, and no more.
+- The regions are convex. Together they cover the boundary and nothing beyond it, and a straight line
+  runs between any two, so they share no area.
+- `contains` is true of just the points in that shape.
+
+**What's accepted**
+- `Region.new` accepts every boundary that goes once around a convex shape with some area. It refuses
+  any that has corners on both sides of an edge, or on the left of one and the right of another.
+- Given a boundary that it accepts, it fails only if a point is outside, and names the first one, red
+  before blue.
+- `Region.new`, `cut` and `divide` always end, and don't panic. That leaves out running out of
+  memory, and running out of stack in `cut` and `divide`. The tree is at most 62 levels deep.
+
+The library's `select_nth` isn't proved to find a median. So its answer is **checked on every call**,
+and a slower way that is proved would take over from a wrong one. Only the speed rests on it.
+
+These are **only tested**, with exact arithmetic, on small grids full of ties, in slanted boundaries,
+at the ends of Int's range and on random sets:
+- `corners()` outlines the shape that the proofs are about, counterclockwise and in lowest terms. It
+  and `to_float()` aren't proved never to panic.
+- A boundary that has no area, or goes around twice, is refused, and `BadBoundary` gives the right
+  reason.
+- Which line is chosen when several would do, that reordering the input doesn't change it, and that
+  `divide` makes the same cuts as repeated calls of `cut`.
+
+How long a cut takes is only measured, by test/large.stet.
