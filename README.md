@@ -62,7 +62,8 @@ the lists of members, not `contains`, that say whose a point on a border is.
 
 ## What's proved
 All of this is proved for every input, with coordinates anywhere in Int's range. proved.stet follows
-the caller's lists through `Region.new`, `divide` and `regions` to the regions that come back.
+the caller's lists through `Region.new`, `divide` and `regions` to the regions that come back. The
+proofs take the claims of Stet's own libraries as given, such as the arithmetic of big integers.
 
 **The line**
 - `halving_line` always ends, never panics, and returns a line that leaves at most half of each set
