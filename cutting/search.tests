@@ -43,3 +43,9 @@ test "large sets are halved, in every pair of layouts" {
   blue = each(Layout.all).points(rng.between(200, 500), edit rng)
   expect halves_both(red, blue)
 }
+
+test "three points of each kind get the same line when the red ones are listed backward" {
+  red = [at(7, 4), at(0, 6), at(5, 1)]
+  blue = [at(6, 6), at(1, 5), at(4, 3)]
+  expect halving_line(red.reversed(), blue) == halving_line(red, blue)
+}
