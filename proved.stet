@@ -3,7 +3,7 @@
 
 import ./geometry/polygon { is_convex_boundary, is_within }
 import ./geometry/spot { Spot, spot_at, spot_offset }
-import ./halves { Line, Member, Point, Region, Tree, halves_to_one, separates }
+import ./halves { Line, Member, Point, Region, Tree, halves_to_one, halving_line, separates }
 
 pub fn divide_points(red: [Point], blue: [Point], boundary: [Point], count: Int) -> List<Region> {
   // Any points inside a convex boundary can be divided, however large their coordinates are.
@@ -94,4 +94,11 @@ pub proof fn regions_are_convex(region: Region, a: Spot, b: Spot, a_weight: Int,
   require region.covers(a), region.covers(b), a_weight > 0, b_weight > 0
 
   claim region.covers(between)
+}
+
+// Two callers who have the same points get the same line, however they've ordered them.
+pub proof fn order_is_ignored(red: [Point], blue: [Point], same_red: [Point], same_blue: [Point]) {
+  require is_permutation(same_red, red), is_permutation(same_blue, blue)
+
+  claim halving_line(same_red, same_blue) == halving_line(red, blue)
 }
