@@ -1,6 +1,7 @@
 // This file is only here for its proof, which follows a point from the caller's lists to the
 // regions that come back. The package's users can't import it.
 
+import ./cutting/search { reordering_keeps_line }
 import ./geometry/polygon { is_convex_boundary, is_within }
 import ./geometry/spot { Spot, spot_at, spot_offset }
 import ./halves { Line, Member, Point, Region, Tree, halves_to_one, halving_line, separates }
@@ -101,4 +102,6 @@ pub proof fn order_is_ignored(red: [Point], blue: [Point], same_red: [Point], sa
   require is_permutation(same_red, red), is_permutation(same_blue, blue)
 
   claim halving_line(same_red, same_blue) == halving_line(red, blue)
+
+  reordering_keeps_line(red, blue, same_red, same_blue)
 }

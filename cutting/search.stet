@@ -12,13 +12,13 @@
 //
 // The terms that the claims use, and the reasons that they hold, are in proofs/.
 
-part proofs/medians, proofs/wedges, proofs/progress
+part proofs/medians, proofs/wedges, proofs/progress, proofs/order
 
 import random { Rng }
 import sorted
 
 import ../geometry/line { Line, Point, Side, is_side_for }
-import ./axis { Axis }
+import ./axis { Axis, Span }
 
 // The directions that a counterclockwise turn from start to end goes through, which is at most a
 // quarter turn. Red's median is to the right of blue's at the start, and isn't at the end.
@@ -39,18 +39,26 @@ pub fn halving_line(red: [Point], blue: [Point]) -> Line {
   claim terminates
   claim never panics
 
-  span = Axis.x.halving_span(red, blue) else return line_through_medians(red, blue)
-  Line.vertical(span.middle())
+  if Axis.x.halving_span(red, blue) is some(span) { return Line.vertical(span.middle()) }
+
+  line_through_medians(in_order(red), in_order(blue))
+}
+
+// Pivots are drawn by position, so the line would otherwise depend on the order of the points.
+fn in_order(points: [Point]) -> List<Point> {
+  claim is_permutation(result, points)
+
+  points.sorted_by(point => (point.x, point.y))
 }
 
 // This is only for sets that no vertical line halves, so neither is empty.
-fn line_through_medians(red_points: [Point], blue_points: [Point]) -> Line {
+fn line_through_medians(take red_points: List<Point>, take blue_points: List<Point>) -> Line {
   proved require red_points.size > 0 and blue_points.size > 0
   proved require every x: Int {
     not (Axis.x.halves_at(red_points, x) and Axis.x.halves_at(blue_points, x))
   }
 
-  claim result.halves(red_points) and result.halves(blue_points)
+  claim result.halves(old red_points) and result.halves(old blue_points)
 
   // A set of even size has two medians. With red's left one and blue's right one, the cut's own two
   // points are assigned to opposite sides. If one side had both, its next cut might have to follow
@@ -59,7 +67,7 @@ fn line_through_medians(red_points: [Point], blue_points: [Point]) -> Line {
   var blue = Candidates { points: blue_points, rank: (blue_points.size - 1) / 2 }
   spec all_red = red
   spec all_blue = blue
-  spec all_points = red_points + blue_points
+  spec all_points = red.points + blue.points
 
   proof half_turn_swaps_medians(red, blue)
   var wedge = first_wedge(red, blue)
