@@ -132,3 +132,8 @@ test "the order of the input changes only the indexes" {
   expect first.left.red.map(m => m.point) == second.left.red.map(m => m.point)
   expect first.left.blue.map(m => m.point) == second.left.blue.map(m => m.point)
 }
+
+test "an empty triangle is cut the same way, whichever corner is listed first" {
+  (a, b, c) = (at(0, 0), at(1, 0), at(0, 1))
+  expect Region.new([], [], [b, c, a]).cut().line == Region.new([], [], [a, b, c]).cut().line
+}
