@@ -137,6 +137,39 @@ test "the order of the input changes no region, however deep" {
   expect outlines(first) == outlines(second) and points_of(first) == points_of(second)
 }
 
+test "a boundary's start, its direction and extra corners change no region" (
+  red: [Cell],
+  blue: [Cell],
+  spare: [Cell],
+  start: Step,
+  is_clockwise: Bool,
+  has_extra_corners: Bool,
+) {
+  // Everything is doubled, so that the middle of each edge can be a corner too.
+  (red_points, blue_points) = (doubled(red), doubled(blue))
+  points = red_points + blue_points + doubled(spare)
+  plain = boundary_around(points, 0, false) else return
+  turned = boundary_around(points, start, is_clockwise) else panic("it's the same shape")
+  other = if has_extra_corners { with_midpoints(turned) } else { turned }
+
+  // With this many regions, some are empty and too small for a square cut.
+  first = Region.new(red_points, blue_points, plain).divide(256)
+  second = Region.new(red_points, blue_points, other).divide(256)
+  expect outlines(first) == outlines(second) and points_of(first) == points_of(second)
+}
+
+fn doubled(cells: [Cell]) -> List<Point> { cells.map(((x, y)) => at(2 * x, 2 * y)) }
+
+fn with_midpoints(boundary: [Point]) -> List<Point> {
+  var corners = List<Point>()
+  for index, from in boundary {
+    to = boundary[(index + 1) % boundary.size]
+    corners.extend([from, at((from.x + to.x) / 2, (from.y + to.y) / 2)])
+  }
+
+  corners
+}
+
 test "one kind or none is divided into squares, and not into strips" {
   red = if each(true, false) { [at(1, 1), at(7, 1), at(7, 7), at(1, 7)] } else { List<Point>() }
   expect outlines(Region.new(red, [], box(0, 8)).divide(4)) == [
