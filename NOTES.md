@@ -17,6 +17,8 @@
 
 ## Other rules that a user would notice
 - The same points always get the same cuts. Reordering the input changes only the indexes.
+- Listing a boundary from another corner, the other way around or with extra corners changes no
+  region. A cut that runs along its edge may then be given by two other points of the same line.
 - The regions' totals of both kinds together also differ by at most one.
 - Where several lines would do, a region is cut by a vertical or horizontal one at a whole number,
   if there's one that passes through it. One across its longer side comes first, with the sides

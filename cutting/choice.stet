@@ -20,8 +20,9 @@ pub fn choose_line(shape: Polygon, red: [Point], blue: [Point]) -> Line {
   }
 
   if red.is_empty() and blue.is_empty() {
-    proof own_edge_meets(shape)
-    return shape.edges[0]
+    edge = shape.first_edge()
+    proof own_edge_meets(shape, edge)
+    return edge
   }
 
   line = search.halving_line(red, blue)

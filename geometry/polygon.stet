@@ -137,6 +137,22 @@ pub fn Polygon.corners(self) -> List<Corner> {
   corners
 }
 
+// Returns the first edge that a counterclockwise turn from south comes to. Unlike the first in the
+// list, that doesn't depend on where the boundary started.
+pub fn Polygon.first_edge(self) -> Line {
+  claim @edges.has(result)
+
+  var first = @edges[0]
+  for edge in @edges {
+    invariant @edges.has(first)
+
+    if not is_rising(edge) { continue }
+    if not is_rising(first) or first.side_of_step(edge.from, edge.to) == :right { first = edge }
+  }
+
+  first
+}
+
 // Returns the smallest rectangle with integer corners that holds the polygon.
 pub fn Polygon.bounds(self) -> Bounds {
   claim @reaches_bounds(result)

@@ -38,13 +38,15 @@ proof fn corner_reaches_point(shape: Polygon, spot: Spot, point: Point) {
   claim shape.reaches_bounds(Bounds { low: point, high: point })
 }
 
-pub proof fn own_edge_meets(shape: Polygon) {
-  claim shape.meets(shape.edges[0])
+pub proof fn own_edge_meets(shape: Polygon, edge: Line) {
+  require shape.edges.has(edge)
 
-  (first, second) = (previous(shape.edges, 0), shape.edges[0])
-  spot = corner_of(first, second)
+  claim shape.meets(edge)
+
+  at = shape.edges.find(edge) else return
+  spot = corner_of(previous(shape.edges, at), edge)
   corners_are_covered(shape)
-  spot_reaches(shape, spot, second)
+  spot_reaches(shape, spot, edge)
 }
 
 // A halving line has a point on it or on each side, so it can't miss a shape that holds any.
