@@ -49,3 +49,21 @@ test "three points of each kind get the same line when the red ones are listed b
   blue = [at(6, 6), at(1, 5), at(4, 3)]
   expect halving_line(red.reversed(), blue) == halving_line(red, blue)
 }
+
+// Returns points for which each red pivot that this generator draws is the lowest one left.
+fn worst_points_for(take rng: Rng, count: Size) -> (List<Point>, List<Point>) {
+  // The first round leaves one blue point, and a wedge so flat that the red ones rank by y alone.
+  far = at(-10 * count * count, count)
+  blue = List.filled(count, far) + [at(far.x + 2 * count, far.y - 1)]
+  _ = rng.below(blue.size)
+  _ = rng.below(1)
+
+  var xs = List.filled_by(count, x => x)
+  (List.filled_by(count, y => at(xs.remove(rng.below(xs.size)), y)), blue)
+}
+
+// If a round dropped just one of these points, the test would run out of time.
+test "points that are arranged against a known seed don't slow the search" {
+  (red, blue) = worst_points_for(random.new(0), 100_000)
+  expect halves_both(red, blue)
+}
