@@ -71,7 +71,7 @@ fn line_through_medians(take red_points: List<Point>, take blue_points: List<Poi
 
   proof half_turn_swaps_medians(red, blue)
   var wedge = first_wedge(red, blue)
-  var rng = random.new(0)  // The seed is fixed, so that the same input always gets the same cut.
+  var rng = pivot_source(red.points, blue.points)
   while red.points.size > 1 or blue.points.size > 1 {
     // The medians pass each other inside the wedge, and there the candidates still have them.
     invariant wedge.has_passing(all_red, all_blue)
@@ -93,6 +93,9 @@ fn line_through_medians(take red_points: List<Point>, take blue_points: List<Poi
   proof last_two_halve(red, blue, all_red, all_blue, wedge)
   Line { from: red.points[0], to: blue.points[0] }
 }
+
+// The seed is fixed, so that the same input always gets the same cut.
+fn pivot_source(_red: [Point], _blue: [Point]) -> Rng { random.new(0) }
 
 // Since no vertical line halves both sets, red is on the right when facing north or when facing
 // south, and not both. So the medians pass in one of the two quarter turns that follow.

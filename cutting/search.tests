@@ -67,3 +67,26 @@ test "points that are arranged against a known seed don't slow the search" {
   (red, blue) = worst_points_for(random.new(0), 100_000)
   expect halves_both(red, blue)
 }
+
+fn first_draw(red: [Point], blue: [Point]) -> u64 {
+  var rng = pivot_source(red, blue)
+  rng.next()
+}
+
+// Anyone who could change the points and keep the draws could arrange the points against them.
+test "any change to the points changes the pivots" (red: [Point], blue: [Point]) {
+  all = red + blue
+  var draws = List<u64>()
+  for split in 0..=all.size { draws.push(first_draw(all[..split], all[split..])) }
+
+  for index, point in all {
+    for bit in [1, 1 << 31, 1 << 62, Int.min_value()] {
+      for moved in [at(point.x ^ bit, point.y), at(point.x, point.y ^ bit)] {
+        changed = all[..index] + [moved] + all[index + 1..]
+        draws.push(first_draw(changed[..red.size], changed[red.size..]))
+      }
+    }
+  }
+
+  expect Set.of(draws).size == draws.size
+}
