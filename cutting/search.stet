@@ -15,6 +15,7 @@
 part proofs/medians, proofs/wedges, proofs/progress, proofs/order
 
 import random { Rng }
+import sha256 { Sha256 }
 import sorted
 
 import ../geometry/line { Line, Point, Side, is_side_for }
@@ -94,8 +95,23 @@ fn line_through_medians(take red_points: List<Point>, take blue_points: List<Poi
   Line { from: red.points[0], to: blue.points[0] }
 }
 
-// The seed is fixed, so that the same input always gets the same cut.
-fn pivot_source(_red: [Point], _blue: [Point]) -> Rng { random.new(0) }
+// The seed is a digest of the points, so the same ones always get the same cut. With a fixed seed,
+// or a hash that can be worked backward, someone could arrange them to make every pivot a bad one,
+// and the search would take quadratic time.
+fn pivot_source(red: [Point], blue: [Point]) -> Rng {
+  var hash = Sha256.new()
+  add_points(edit hash, red)
+  add_points(edit hash, blue)
+  random.new(hash.digest().load_le64(0))
+}
+
+fn add_points(edit hash: Sha256, points: [Point]) {
+  hash.add(u64(points.size).le_bytes())
+  for point in points {
+    hash.add(u64.wrap(point.x).le_bytes())
+    hash.add(u64.wrap(point.y).le_bytes())
+  }
+}
 
 // Since no vertical line halves both sets, red is on the right when facing north or when facing
 // south, and not both. So the medians pass in one of the two quarter turns that follow.
