@@ -2,7 +2,7 @@ import halves { BadRegionCount, Member, Point, Region, Tree }
 import random
 
 import ./cut { check_cut }
-import ./helpers { Cell, Layout, Step, at, boundary_around, box, on_grid }
+import ./helpers { Cell, Layout, Step, at, boundary_around, box, on_grid, with_midpoints }
 
 type Depth = Int where 0 <= it <= 4
 
@@ -159,16 +159,6 @@ test "a boundary's start, its direction and extra corners change no region" (
 }
 
 fn doubled(cells: [Cell]) -> List<Point> { cells.map(((x, y)) => at(2 * x, 2 * y)) }
-
-fn with_midpoints(boundary: [Point]) -> List<Point> {
-  var corners = List<Point>()
-  for index, from in boundary {
-    to = boundary[(index + 1) % boundary.size]
-    corners.extend([from, at((from.x + to.x) / 2, (from.y + to.y) / 2)])
-  }
-
-  corners
-}
 
 test "one kind or none is divided into squares, and not into strips" {
   red = if each(true, false) { [at(1, 1), at(7, 1), at(7, 7), at(1, 7)] } else { List<Point>() }

@@ -54,6 +54,17 @@ pub fn boundary_around(points: [Point], start: Step, is_clockwise: Bool) -> List
   if is_clockwise { turned.reversed() } else { turned }
 }
 
+// Adds a corner in the middle of each edge. The coordinates have to be even.
+pub fn with_midpoints(boundary: [Point]) -> List<Point> {
+  var corners = List<Point>()
+  for index, from in boundary {
+    to = boundary[(index + 1) % boundary.size]
+    corners.extend([from, at((from.x + to.x) / 2, (from.y + to.y) / 2)])
+  }
+
+  corners
+}
+
 pub fn Layout.points(self, count: Size, edit rng: Rng) -> List<Point> {
   List.filled_by(count, _ => {
     (a, b) = (rng.below(1_000_000), rng.below(1_000_000))
