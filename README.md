@@ -56,9 +56,8 @@ the lists of members, not `contains`, that say whose a point on a border is.
 - Regions can be long and thin. If the two kinds lie apart, every region has to reach both.
 - A region can be just a segment or a point, with two corners or one. That happens when points are
   collinear, repeated or on the boundary, or when there are hardly any left to share.
-- A cut takes close to linear time. Dividing a million points among 1,024 regions took under two
-  seconds and about 100 MB. `Region.new` tests each point against each edge of the boundary, which
-  adds about two seconds for a million points and a thousand edges.
+- `Region.new` and a cut take close to linear time in the points and the corners. Dividing a million
+  points among 1,024 regions took about two seconds and 100 MB. `contains` tries every edge.
 
 ## What's proved
 All of this is proved for every input, with coordinates anywhere in Int's range. proved.stet follows

@@ -9,6 +9,7 @@ import ./cutting/choice { choose_line }
 import ./cutting/members { enroll, is_in_order, is_roll_of, share_out, splits_ties_in_order }
 import ./cutting/search
 import ./geometry/crossing
+import ./geometry/fan { Fan }
 import ./geometry/fraction
 import ./geometry/line as lines
 import ./geometry/polygon { Polygon, is_within }
@@ -90,15 +91,25 @@ pub fn Region.new(red: [Point], blue: [Point], boundary: [Point]) -> Region
   claim never panics
 
   shape = Polygon.new(boundary)
-  if red.find_where(point => not shape.contains(point)) is some(index) {
-    fail Outside { kind: :red, index }
-  }
-
-  if blue.find_where(point => not shape.contains(point)) is some(index) {
-    fail Outside { kind: :blue, index }
-  }
+  if find_outside(red, boundary, shape) is some(index) { fail Outside { kind: :red, index } }
+  if find_outside(blue, boundary, shape) is some(index) { fail Outside { kind: :blue, index } }
 
   Region { shape, red: enroll(red), blue: enroll(blue) }
+}
+
+fn find_outside(points: [Point], boundary: [Point], shape: Polygon) -> Int? {
+  proved require every spot: Spot { shape.covers(spot) == is_within(boundary, spot) }
+
+  claim result == points.find_where(point => not is_within(boundary, spot_at(point)))
+  claim result is not none or every point in points { shape.holds(point) }
+
+  // The fan settles each point that's inside, so only one that's outside is tried on every edge.
+  fan = Fan.new(boundary)
+  prove every spot: Spot {
+    if is_within(fan.corners, spot) { is_within(boundary, spot) }
+  }
+
+  points.find_where(point => not (fan.has(point) or shape.contains(point)))
 }
 
 // Returns the corners counterclockwise. A region with no area has two, or just one.

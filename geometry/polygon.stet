@@ -79,7 +79,7 @@ pub fn Polygon.new(boundary: [Point]) -> Polygon fails BadBoundary {
 }
 
 // Returns a line from each corner to the next, skipping any that repeat.
-fn steps_around(boundary: [Point]) -> List<Line> {
+pub fn steps_around(boundary: [Point]) -> List<Line> {
   claim is_walk_around(boundary, result)
   claim every step in result { is_step_of(boundary, step) }
   claim if result.is_empty() {
