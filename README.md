@@ -82,7 +82,7 @@ proofs take the claims of Stet's own libraries as given, such as the arithmetic 
 - Each part of a cut is all of the region that's on the line or on its side of it, and no more.
 - The regions are convex. Together they cover the boundary and nothing beyond it, and a straight line
   runs between any two, so they share no area.
-- `contains` is true of just the points in that shape.
+- `contains` is true of just the points in that shape, and never panics.
 
 **What's accepted**
 - `Region.new` accepts every boundary that goes once around a convex shape with some area. It refuses
@@ -90,7 +90,8 @@ proofs take the claims of Stet's own libraries as given, such as the arithmetic 
 - Given a boundary that it accepts, it fails only if a point is outside, and names the first one, red
   before blue.
 - `Region.new`, `cut` and `divide` always end, and don't panic. That leaves out running out of
-  memory, and running out of stack in `cut` and `divide`. The tree is at most 62 levels deep.
+  memory, and running out of stack in `cut` and `divide`. Each line in a tree has as many regions on
+  its left as on its right, so the tree is at most 62 levels deep.
 
 The library's `select_nth` isn't proved to find a median. So its answer is **checked on every call**,
 and a slower way that is proved would take over from a wrong one. Only the speed rests on it.

@@ -119,6 +119,7 @@ pub fn Region.corners(self) -> List<Corner> { @shape.corners() }
 pub fn Region.contains(self, point: Point) -> Bool {
   claim result == @covers(spot_at(point))
   claim if (@red + @blue).any(member => member.point == point) { result }
+  claim never panics
 
   @shape.contains(point)
 }
@@ -249,6 +250,7 @@ pub spec fn Tree.has_fair_cuts(self) -> Bool {
     :leaf(_) => true
     :fork(line, left, right) => follows_rule(line, :red, left.red(), right.red())
       and follows_rule(line, :blue, left.blue(), right.blue())
+      and left.leaves().size == right.leaves().size
       and left.has_fair_cuts()
       and right.has_fair_cuts()
   }

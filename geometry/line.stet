@@ -27,6 +27,7 @@ pub fn Line.reversed(self) -> Line {
 
 pub fn Line.side_of(self, point: Point) -> Side {
   claim is_side_for(result, @offset(point))
+  claim never panics
 
   @side_of_step(@from, point)
 }
