@@ -1,4 +1,4 @@
-import ../tests/helpers { Cell, at, on_grid, plain_side, wider_grid }
+import ../tests/helpers { Cell, Step, at, boundary_around, on_grid, plain_side, wider_grid }
 import ../tests/shapes { encloses, is_split }
 
 const triangle = [at(0, 0), at(4, 0), at(0, 4)]
@@ -44,20 +44,35 @@ fn is_plainly_convex(boundary: [Point]) -> Bool {
   Set.of(corners).size == corners.size and sides.has(1) != sides.has(-1)
 }
 
-fn is_accepted(boundary: [Point]) -> Bool {
-  _ = Polygon.new(boundary) catch _ { return false }
-  true
+fn plain_refusal(boundary: [Point]) -> BadBoundary? {
+  if is_plainly_convex(boundary) { return none }
+  if boundary_around(boundary, 0, false) is none { :no_area } else { :not_convex }
+}
+
+fn refusal(boundary: [Point]) -> BadBoundary? {
+  _ = Polygon.new(boundary) catch reason { return reason }
+  none
 }
 
 test "of all five-step walks on a 3 by 3 grid, just the convex ones are accepted" {
   for walk in 0..9.pow(5) {
     boundary = List.filled_by(5, step => walk / 9.pow(step) % 9).map(cell => at(cell % 3, cell / 3))
-    expect is_accepted(boundary) == is_plainly_convex(boundary)
+    expect refusal(boundary) == plain_refusal(boundary)
   }
 }
 
 test "of longer walks, just the convex ones are accepted" (cells: [Cell]) {
-  expect is_accepted(on_grid(cells)) == is_plainly_convex(on_grid(cells))
+  expect refusal(on_grid(cells)) == plain_refusal(on_grid(cells))
+}
+
+test "any convex boundary is refused if it goes around again" (
+  points: [Point],
+  start: Step,
+  is_clockwise: Bool,
+) {
+  lap = boundary_around(points, start, is_clockwise) else return
+  expect refusal(lap) is none
+  expect refusal(lap + lap) == :not_convex and refusal(lap + lap + lap) == :not_convex
 }
 
 test "the corners come back counterclockwise, without those along an edge" {

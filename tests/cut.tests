@@ -4,7 +4,7 @@ import random
 import ./helpers {
   Cell, Layout, at, boundary_around, box, is_halved, on_grid, plain_side, wider_grid,
 }
-import ./shapes { encloses, is_split }
+import ./shapes { encloses, is_split, is_well_formed }
 
 // Checks one cut against the spec's words.
 pub fn check_cut(region: Region, cut: Cut) {
@@ -17,6 +17,7 @@ pub fn check_cut(region: Region, cut: Cut) {
   probes = (region.red + region.blue).map(member => member.point) + wider_grid()
   for part in [cut.left, cut.right] {
     corners = part.corners()
+    expect corners.all(corner => is_well_formed(corner.x) and is_well_formed(corner.y))
     expect (part.red + part.blue).all(member => encloses(corners, member.point))
     expect probes.all(point => part.contains(point) == encloses(corners, point))
   }
@@ -58,6 +59,19 @@ test "of several points outside, the first is named, and red before blue" {
     kind: :blue,
     index: 1,
   }
+}
+
+fn complaint(blue: [Point], boundary: [Point], count: Int) -> Text {
+  _ = Region.new([], blue, boundary).divide(count) catch e { return "{e}" }
+  panic("it should have failed")
+}
+
+test "each failure says what's wrong" {
+  expect complaint([at(1, 1), at(5, 2)], box(0, 4), 2) == "blue point 1 is outside the boundary"
+  expect complaint([], box(0, 4), 6) == "can't make 6 even regions, since that isn't a power of two"
+  expect complaint([], box(0, 0), 2) == "the boundary needs three corners that aren't on one line"
+  expect complaint([], box(0, 4) + box(0, 4), 2)
+    == "the boundary isn't convex, or its corners aren't in order"
 }
 
 test "a region contains its inside and its border, and nothing else" {

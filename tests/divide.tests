@@ -44,6 +44,18 @@ fn check_division(red: [Point], blue: [Point], boundary: [Point], count: Int) {
   expect is_even(regions.map(region => region.red.size + region.blue.size))
 }
 
+test "the README's example makes the regions that it shows" {
+  shops = [at(1, 1), at(2, 7), at(4, 3), at(8, 2)]
+  homes = [at(1, 4), at(3, 9), at(5, 6), at(6, 1), at(7, 8), at(9, 5), at(9, 9), at(9, 9)]
+  regions = Region.new(shops, homes, box(0, 10)).divide(4).regions()
+  expect regions.map(r => "{r.red.map(m => m.index)} {r.blue.map(m => m.index)} {r.corners()}") == [
+    "[1] [1, 4] [(6, 6), (10, 10), (0, 10), (0, 6)]",
+    "[0] [0, 2] [(0, 0), (6, 6), (0, 6)]",
+    "[2] [6, 7] [(10, 27/5), (10, 10), (7/3, 7/3)]",
+    "[3] [3, 5] [(0, 0), (10, 0), (10, 27/5), (7/3, 7/3)]",
+  ]
+}
+
 test "repeated and collinear points are divided evenly" (red: [Cell], blue: [Cell], depth: Depth) {
   check_division(on_grid(red), on_grid(blue), box(0, 4), 1 << depth)
 }

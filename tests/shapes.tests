@@ -3,6 +3,7 @@
 import big { Integer }
 
 import ../geometry/crossing { Corner }
+import ../geometry/fraction { Fraction }
 import ../geometry/line { Line, Point }
 
 // The bottom is positive.
@@ -64,6 +65,39 @@ fn is_between(values: [Ratio], value: Ratio) -> Bool {
 
 pub fn encloses(corners: [Corner], point: Point) -> Bool {
   surrounds(spots_at(corners), spot_at(point))
+}
+
+// It's in lowest terms, and its float is as near to it as either of the floats beside that one.
+pub fn is_well_formed(fraction: Fraction) -> Bool {
+  exact = Ratio { top: fraction.numerator, bottom: fraction.denominator }
+  size = Ratio { ..exact, top: exact.top.abs() }
+  float = fraction.to_float()
+  bits = float.abs().bits()
+  exact.bottom.sign() > 0
+    and is_coprime(size.top, size.bottom)
+    and (float < 0.0) == (exact.top.sign() < 0)
+    and if bits == 0 {
+      exact.top.is_zero()
+    } else {
+      is_between([halfway(bits - 1, bits), halfway(bits, bits + 1)], size)
+    }
+}
+
+fn is_coprime(a: Integer, b: Integer) -> Bool {
+  division = a.div_rem_floor(b) else return a.to_int() == 1
+  is_coprime(b, division.remainder)
+}
+
+// Returns the number that's midway between the positive floats that have these bits.
+fn halfway(low: u64, high: u64) -> Ratio {
+  sum = float_value(low).plus(float_value(high))
+  Ratio { ..sum, bottom: sum.bottom.add(sum.bottom) }
+}
+
+fn float_value(bits: u64) -> Ratio {
+  (digits, exponent) = (Int(bits % (1 << 52)) + (1 << 52), Int(bits >> 52) - 1075)
+  (two, top) = (Integer.from_int(2), Integer.from_int(digits))
+  Ratio { top: top.mul(two.pow(max(exponent, 0))), bottom: two.pow(max(-exponent, 0)) }
 }
 
 fn is_convex(corners: [Corner]) -> Bool {
