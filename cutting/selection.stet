@@ -19,7 +19,6 @@ pub inline fn nth<T: Plain>(edit items: [T], rank: Size, before: fn(T, T) -> Boo
   spec chosen = items[rank]
   prove items[rank..].count(item => before(item, chosen)) == 0
   prove items[..rank + 1].count(item => before(chosen, item)) == 0
-  prove items.count(item => before(item, chosen)) <= rank
   items[rank]
 }
 

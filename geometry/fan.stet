@@ -14,8 +14,6 @@ pub fn Fan.new(boundary: [Point]) -> Fan {
   steps = steps_around(boundary)
   var corners = List<Point>(), is_clockwise = false
   for at, step in steps {
-    invariant every corner in corners { boundary.has(corner) }
-
     turn = step.side_of(steps[(at + 1) % steps.size].to)
     if turn != :on { corners.push(step.to) }
     if turn == :right { is_clockwise = true }

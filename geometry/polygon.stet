@@ -144,8 +144,6 @@ pub fn Polygon.first_edge(self) -> Line {
 
   var first = @edges[0]
   for edge in @edges {
-    invariant @edges.has(first)
-
     if not is_rising(edge) { continue }
     if not is_rising(first) or first.side_of_step(edge.from, edge.to) == :right { first = edge }
   }

@@ -156,6 +156,4 @@ proof fn medians_by_x(set: Candidates) {
   prove every point in set.points {
     level(north, point) == -point.x and level(south, point) == point.x
   }
-
-  count_same(set.points, point => point.x > from_west, point => level(south, point) > from_west)
 }

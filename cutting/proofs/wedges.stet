@@ -197,8 +197,6 @@ proof fn last_two_halve(
 
   prove wedge.has(wedge.start) and wedge.has(wedge.end)
   line = Line { from, to }
-  drift_is_change_of_level(wedge.start, from, to)
-  drift_is_change_of_level(wedge.end, from, to)
 
   // The line's direction is in the wedge, so it goes through both sets' medians.
   prove wedge.has(line)

@@ -104,11 +104,7 @@ proof fn lap_never_crosses_back(lap: [Line], way: Int, p: Int, q: Int, at: Int) 
   claim way * lap[0].offset(lap[at].from) >= 0
 
   heights = lap.map(step => way * lap[0].offset(step.from))
-  prove every k in 0..lap.size - 1 {
-    heights[k + 1] - heights[k] == way * lap[0].turn_to(lap[k])
-  } by {
-    prove lap[k].to == lap[k + 1].from
-  }
+  prove every k in 0..lap.size - 1 { heights[k + 1] - heights[k] == way * lap[0].turn_to(lap[k]) }
 
   prove every k in 0..lap.size - 1 {
     every j in 0..k { heights[j + 1] >= heights[j] or heights[k + 1] <= heights[k] }

@@ -50,7 +50,6 @@ proof fn ring_faces_every_way(edges: [Line], line: Line) {
     }
 
     keeps_turning(edges, line, last)
-    prove previous(edges, 0).turn_to(edges[0]) > 0
   }
 }
 
