@@ -3,8 +3,13 @@
 ## Open questions about the spec
 - **How many regions?** The spec doesn't say when the cutting stops. The caller names the number,
   and it has to be a power of two, since halving can't share a load evenly among any other number.
+  There's no upper limit. Even an empty region takes about 500 bytes, so a count such as 2^30 runs
+  out of memory. The alternative is to refuse a count that's far above the number of points.
 - **May a region have no area?** Here it may. If one red and one blue point lie on the same edge,
-  the only line that halves both runs along that edge, so one side is just a segment.
+  the only line that halves both runs along that edge, so one side is just a segment. But it also
+  happens where another line would have avoided it: a lone red point on a square's corner gets just
+  the square's edge, though the diagonal would do. The alternative is to look for a line that leaves
+  area on both sides whenever there is one.
 
 ## Rules that must always hold
 1. A cut leaves at most half of the red points, and at most half of the blue, strictly on either side.

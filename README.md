@@ -68,6 +68,7 @@ proofs take the claims of Stet's own libraries as given, such as the arithmetic 
 - `halving_line` always ends, never panics, and returns a line that leaves at most half of each set
   strictly on either side. The line of every `cut`, and every line in a tree, does the same for the
   members that it divides.
+- `halving_line` returns the same line for the same points, in any order.
 - `side_of` is exact and never overflows.
 
 **The members**
@@ -94,15 +95,19 @@ proofs take the claims of Stet's own libraries as given, such as the arithmetic 
   its left as on its right, so the tree is at most 62 levels deep.
 
 The library's `select_nth` isn't proved to find a median. So its answer is **checked on every call**,
-and a slower way that is proved would take over from a wrong one. Only the speed rests on it.
+and a slower way that is proved would take over from a wrong one. The same goes for the binary search
+that places a point in the boundary. Only the speed rests on them.
 
 These are **only tested**, with exact arithmetic, on small grids full of ties, in slanted boundaries,
 at the ends of Int's range and on random sets:
-- `corners()` outlines the shape that the proofs are about, counterclockwise and in lowest terms. It
-  and `to_float()` aren't proved never to panic.
+- `corners()` outlines the shape that the proofs are about, counterclockwise and in lowest terms, and
+  `to_float()` is the nearest float. Neither is proved never to panic.
 - A boundary that has no area, or goes around twice, is refused, and `BadBoundary` gives the right
   reason.
-- Which line is chosen when several would do, that reordering the input doesn't change it, and that
-  `divide` makes the same cuts as repeated calls of `cut`.
+- Which line is chosen when several would do, and that `divide` makes the same cuts as repeated calls
+  of `cut`.
+- Reordering the points, or listing the boundary another way, changes no region.
 
-How long a cut takes is only measured, by test/large.stet.
+Nothing is proved about time. test/large.stet measures it, and tests would run out of time if it grew
+quadratically on a boundary with many corners, or on points arranged against the search's pivots.
+Those pivots come from a SHA-256 digest of the points, so that nobody can know them in advance.

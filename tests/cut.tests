@@ -151,9 +151,3 @@ test "an empty triangle is cut the same way, whichever corner is listed first" {
   (a, b, c) = (at(0, 0), at(1, 0), at(0, 1))
   expect Region.new([], [], [b, c, a]).cut().line == Region.new([], [], [a, b, c]).cut().line
 }
-
-// If each point were tested against each edge, the test would run out of time.
-test "points on a curve can be their own boundary" {
-  curve = List.filled_by(100_000, x => at(x, x * x))
-  expect Region.new(curve, [], curve).red.size == curve.size
-}

@@ -22,6 +22,11 @@ fn Place.points(self) -> List<Point> {
   })
 }
 
+test "points on a curve can be their own boundary" {
+  curve = List.filled_by(100_000, x => at(x, x * x))
+  expect Region.new(curve, [], curve).red.size == curve.size
+}
+
 test "a boundary with many corners takes points anywhere, however it's written" {
   (place, is_plain) = (each(Place.all), each(true, false))
   points = place.points()
