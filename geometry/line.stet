@@ -101,3 +101,16 @@ pub spec fn Line.halves(self, points: [Point]) -> Bool {
   2 * points.count(point => @offset(point) > 0) <= points.size
     and 2 * points.count(point => @offset(point) < 0) <= points.size
 }
+
+pub spec fn Line.count_left(self, points: [Point]) -> Int {
+  points.count(point => @offset(point) > 0)
+}
+
+pub spec fn Line.count_right(self, points: [Point]) -> Int {
+  points.count(point => @offset(point) < 0)
+}
+
+// This many of the points can go left, and the rest right, with none strictly on the wrong side.
+pub spec fn Line.can_leave(self, points: [Point], count: Int) -> Bool {
+  @count_left(points) <= count <= points.size - @count_right(points)
+}
