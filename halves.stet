@@ -6,6 +6,7 @@ pub module
 part proofs/tree
 
 import ./cutting/choice { choose_line }
+import ./cutting/crews { Counts }
 import ./cutting/members { enroll, is_in_order, is_roll_of, share_out, splits_ties_in_order }
 import ./cutting/search
 import ./geometry/crossing
@@ -137,7 +138,25 @@ pub fn Region.cut(self) -> Cut {
   claim never panics except ["deep recursion"]
 
   line = choose_line(@shape, @red.map(member => member.point), @blue.map(member => member.point))
-  (red, blue) = (share_out(@red, :red, line), share_out(@blue, :blue, line))
+  @cut_along(line, Counts {
+    red: Kind.red.left_share(@red.size),
+    blue: Kind.blue.left_share(@blue.size),
+  })
+}
+
+fn Region.cut_along(self, line: Line, counts: Counts) -> Cut {
+  proved require @shape.meets(line)
+  proved require line.can_leave(@red.map(member => member.point), counts.red)
+  proved require line.can_leave(@blue.map(member => member.point), counts.blue)
+
+  claim result.line == line and result.splits(self)
+  claim result.left.red.size == counts.red and result.left.blue.size == counts.blue
+  claim is_permutation(result.left.red + result.right.red, @red)
+  claim is_permutation(result.left.blue + result.right.blue, @blue)
+  claim are_assigned(line, result.left.red, result.right.red)
+  claim are_assigned(line, result.left.blue, result.right.blue)
+
+  (red, blue) = (share_out(@red, counts.red, line), share_out(@blue, counts.blue, line))
   prove every spot: Spot {
     spot_offset(line.reversed(), spot) == -spot_offset(line, spot)
   } by {
@@ -214,11 +233,11 @@ spec fn first_outside(boundary: [Point], red: [Point], blue: [Point]) -> Outside
   }
 }
 
-// The sides' counts differ by at most one, and no member is strictly on the wrong side.
-pub spec fn is_fair(line: Line, left: [Member], right: [Member]) -> Bool {
-  -1 <= left.size - right.size <= 1
-    and (every member in left { line.offset(member.point) >= 0 })
+// No member is strictly on the wrong side, and those on the line went left in order.
+pub spec fn are_assigned(line: Line, left: [Member], right: [Member]) -> Bool {
+  (every member in left { line.offset(member.point) >= 0 })
     and (every member in right { line.offset(member.point) <= 0 })
+    and splits_ties_in_order(line, left, right)
 }
 
 pub spec fn halves_to_one(count: Int) -> Bool {
@@ -240,8 +259,8 @@ pub spec fn Tree.blue(self) -> [Member] { @leaves().flat_map(region => region.bl
 pub spec fn follows_rule(line: Line, kind: Kind, left: [Member], right: [Member]) -> Bool {
   count = left.size + right.size
   line.halves((left + right).map(member => member.point))
-    and is_fair(line, left, right)
-    and splits_ties_in_order(line, left, right)
+    and are_assigned(line, left, right)
+    and -1 <= left.size - right.size <= 1
     and left.size == if kind == :red { (count + 1) / 2 } else { count / 2 }
 }
 

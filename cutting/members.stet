@@ -19,8 +19,8 @@ pub fn enroll(points: [Point]) -> List<Member> {
   members
 }
 
-// Returns how many of a kind the left side gets. An odd red point goes left and an odd blue one
-// goes right, so that the two sides' totals are within one of each other too.
+// Returns how many of a kind the left side of a halving line gets. An odd red point goes left and
+// an odd blue one goes right, so that the two sides' totals are within one of each other too.
 pub fn Kind.left_share(self, count: Size) -> Size {
   match self {
     :red => (count + 1) / 2
@@ -28,12 +28,12 @@ pub fn Kind.left_share(self, count: Size) -> Size {
   }
 }
 
-// Divides members between the sides of a line that halves them, keeping their order. Those on the
-// line go left until that side has its share, and the rest go right.
-pub fn share_out(members: [Member], kind: Kind, line: Line) -> Shares {
-  proved require line.halves(members.map(member => member.point)) and is_in_order(members)
+// Divides members between the sides of a line, keeping their order. Those on the line go left until
+// that side has its count, and the rest go right.
+pub fn share_out(members: [Member], count: Size, line: Line) -> Shares {
+  proved require line.can_leave(members.map(member => member.point), count) and is_in_order(members)
 
-  claim result.left.size == kind.left_share(members.size)
+  claim result.left.size == count
   claim result.left.size + result.right.size == members.size
   claim is_permutation(result.left + result.right, members)
   claim every member in result.left { members.has(member) and line.offset(member.point) >= 0 }
@@ -43,14 +43,14 @@ pub fn share_out(members: [Member], kind: Kind, line: Line) -> Shares {
 
   strictly_left = members.count(member => line.side_of(member.point) == :left)
   var left = List<Member>(), right = List<Member>()
-  var room = kind.left_share(members.size) - strictly_left
+  var room = count - strictly_left
   for at, member in members {
     invariant is_permutation(left + right, members[..at]) and left.size + right.size == at
     invariant every each in left { members.has(each) and line.offset(each.point) >= 0 }
     invariant every each in right { members.has(each) and line.offset(each.point) <= 0 }
     invariant room >= 0
     invariant left.size + room + count_left(members, line) - count_left(members[..at], line)
-      == kind.left_share(members.size)
+      == count
     invariant room == 0
       or (right.size == count_right(members[..at], line)
         and every each in right { line.offset(each.point) < 0 })

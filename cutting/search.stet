@@ -64,14 +64,28 @@ fn line_through_medians(take red_points: List<Point>, take blue_points: List<Poi
   // A set of even size has two medians. With red's left one and blue's right one, the cut's own two
   // points are assigned to opposite sides. If one side had both, its next cut might have to follow
   // the same line, and would leave a region with no area.
-  var red = Candidates { points: red_points, rank: red_points.size / 2 }
-  var blue = Candidates { points: blue_points, rank: (blue_points.size - 1) / 2 }
+  red = Candidates { points: red_points, rank: red_points.size / 2 }
+  blue = Candidates { points: blue_points, rank: (blue_points.size - 1) / 2 }
+  spec all_red = red
+  spec all_blue = blue
+
+  proof half_turn_swaps_medians(red, blue)
+  line = passing_line(first_wedge(red, blue), red, blue)
+  proof median_halves(all_red, line)
+  proof median_halves(all_blue, line)  // Both kinds are halved for the same reason.
+  line
+}
+
+// Returns a line through both medians, in a direction in which they pass each other.
+fn passing_line(take wedge: Wedge, take red: Candidates, take blue: Candidates) -> Line {
+  proved require wedge.has_passing(red, blue)
+
+  claim (old red).has_median_on(result) and (old blue).has_median_on(result)
+
   spec all_red = red
   spec all_blue = blue
   spec all_points = red.points + blue.points
 
-  proof half_turn_swaps_medians(red, blue)
-  var wedge = first_wedge(red, blue)
   var rng = pivot_source(red.points, blue.points)
   while red.points.size > 1 or blue.points.size > 1 {
     // The medians pass each other inside the wedge, and there the candidates still have them.
@@ -91,7 +105,7 @@ fn line_through_medians(take red_points: List<Point>, take blue_points: List<Poi
     }
   }
 
-  proof last_two_halve(red, blue, all_red, all_blue, wedge)
+  proof last_two_are_medians(red, blue, all_red, all_blue, wedge)
   Line { from: red.points[0], to: blue.points[0] }
 }
 

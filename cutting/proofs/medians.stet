@@ -93,10 +93,14 @@ spec fn is_right_of(red: Candidates, blue: Candidates, direction: Line) -> Bool 
   red.median_level(direction) < blue.median_level(direction)
 }
 
+spec fn Candidates.has_median_on(self, line: Line) -> Bool {
+  @median_level(line) == level(line, line.from)
+}
+
 spec fn Candidates.is_centered(self) -> Bool { (@points.size - 1) / 2 <= @rank <= @points.size / 2 }
 
 proof fn median_halves(set: Candidates, line: Line) {
-  require set.is_centered(), set.median_level(line) == level(line, line.from)
+  require set.is_centered(), set.has_median_on(line)
 
   claim line.halves(set.points)
 

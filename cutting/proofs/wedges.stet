@@ -173,7 +173,7 @@ proof fn part_is_inside(wedge: Wedge, part: Wedge, direction: Line) {
 }
 
 // The last two candidates pass each other in the wedge, and there each is its whole set's median.
-proof fn last_two_halve(
+proof fn last_two_are_medians(
   red: Candidates,
   blue: Candidates,
   all_red: Candidates,
@@ -181,13 +181,12 @@ proof fn last_two_halve(
   wedge: Wedge,
 ) {
   require red.points.size == 1, blue.points.size == 1
-  require all_red.is_centered(), all_blue.is_centered()
   require red.stands_for(all_red, wedge), blue.stands_for(all_blue, wedge)
   require wedge.has_passing(all_red, all_blue)
 
   claim red.points[0] != blue.points[0]
-  claim Line { from: red.points[0], to: blue.points[0] }.halves(all_red.points)
-  claim Line { from: red.points[0], to: blue.points[0] }.halves(all_blue.points)
+  claim all_red.has_median_on(Line { from: red.points[0], to: blue.points[0] })
+  claim all_blue.has_median_on(Line { from: red.points[0], to: blue.points[0] })
 
   (from, to) = (red.points[0], blue.points[0])
   prove every direction: Line {
@@ -200,6 +199,5 @@ proof fn last_two_halve(
 
   // The line's direction is in the wedge, so it goes through both sets' medians.
   prove wedge.has(line)
-  median_halves(all_red, line)
-  median_halves(all_blue, line)  // The two points are level in their own line's direction.
+  drift_is_change_of_level(line, from, to)
 }
