@@ -12,6 +12,7 @@
 //
 // The terms that the claims use, and the reasons that they hold, are in proofs/.
 
+part fair_search
 part proofs/medians, proofs/wedges, proofs/progress, proofs/order
 
 import random { Rng }
@@ -20,6 +21,7 @@ import sorted
 
 import ../geometry/line { Line, Point, Side, is_side_for }
 import ./axis { Axis, Span }
+import ./crews { Crews }
 
 // The directions that a counterclockwise turn from start to end goes through, which is at most a
 // quarter turn. Red's median is to the right of blue's at the start, and isn't at the end.

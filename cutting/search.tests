@@ -1,3 +1,4 @@
+import ../tests/fairness { Crew, has_fair_line, is_fair, ringed_town }
 import ../tests/helpers { Cell, Layout, at, is_halved, on_grid }
 
 fn halves_both(red: [Point], blue: [Point]) -> Bool {
@@ -89,4 +90,50 @@ test "any change to the points changes the pivots" (red: [Point], blue: [Point])
   }
 
   expect Set.of(draws).size == draws.size
+}
+
+// Checks the search against the model, and returns true if there's a fair line.
+fn check_fair_line(red: [Point], blue: [Point], left: Crew, right: Crew) -> Bool {
+  line = fair_line(Crews { left, right }, red, blue) else {
+    expect not has_fair_line(red, blue, left, right)
+    return false
+  }
+
+  expect is_fair(line, red, blue, left, right)
+  expect (red + blue).any(point => line.side_of(point) == :on)
+  true
+}
+
+test "a fair line is found among repeated and collinear points" (
+  red: [Cell],
+  blue: [Cell],
+  left: Crew,
+  right: Crew,
+) {
+  if red.size + blue.size > 0 {
+    _ = check_fair_line(on_grid(red), on_grid(blue), left, right)
+  }
+}
+
+test "a fair line is found among points with any coordinates" (
+  red: [Point],
+  blue: [Point],
+  left: Crew,
+  right: Crew,
+) {
+  if red.size + blue.size > 0 { _ = check_fair_line(red, blue, left, right) }
+}
+
+test "in a ring of homes, a fair line is found just when there is one" {
+  radius = each(3, 10, 1000, Int.max_value() / 8)
+  var rng = random.new(1), found = 0
+  for round in 0..300 {
+    (shops, homes) = ringed_town(radius, edit rng)
+    (red, blue) = if round % 2 == 0 { (shops, homes) } else { (homes, shops) }
+    (left, right) = [(1, 2), (2, 1), (2, 3), (1, 3), (5, 2)][round % 5]
+    found += Int(check_fair_line(red, blue, left, right))
+  }
+
+  // Both answers have to be common, or this would test little.
+  expect 30 < found < 270
 }

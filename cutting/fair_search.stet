@@ -1,0 +1,134 @@
+// Finds a line that's fair to two crews, or shows that there isn't one.
+//
+// Face in some direction, and sweep a line from left to right. The left crew needs the first few
+// points of each kind, which make its share rounded down, and can't take any beyond its share
+// rounded up. So the sweep comes to a fair place, unless the last point that's needed of one kind
+// is to the right of the first that's one too many of the other.
+//
+// If that happens when facing north, there's a fair line just if those two points pass each other
+// as the direction turns, and it goes through both. Each is the "median" of its kind at some rank,
+// so the search for a halving line can find it, given a wedge that they pass in. But no half turn
+// has to swap them, so finding that wedge may mean looking in every direction. The first kind is
+// called red there, whichever it is.
+
+part of search
+
+// Returns a fair line through one of the points.
+pub fn fair_line(crews: Crews, red: [Point], blue: [Point]) -> Line? {
+  proved require red.size + blue.size > 0
+
+  claim match result {
+    some(line) => crews.accept(line, red, blue)
+      and any point in red + blue { line.offset(point) == 0 }
+    none => every line: Line { not crews.accept(line, red, blue) }
+  }
+
+  north = Line.vertical(0)
+  if clash(crews, red, blue, north) is some((needed, spare)) {
+    return find_passing_line(needed, spare)
+  }
+
+  if clash(crews, blue, red, north) is some((needed, spare)) {
+    return find_passing_line(needed, spare)
+  }
+
+  total = red.size + blue.size
+  both = Candidates { points: red + blue, rank: total - crews.share(total).most }
+  Line.vertical(both.median(north).x)
+}
+
+// Returns the last point of one kind that the left crew needs, and the first of the other kind that
+// it can't take, if they're in the wrong order when facing this way.
+fn clash(crews: Crews, one: [Point], other: [Point], direction: Line) -> (Candidates, Candidates)? {
+  (least, most) = (crews.share(one.size).least, crews.share(other.size).most)
+  if least == 0 or most == other.size { return none }
+
+  needed = Candidates { points: one, rank: one.size - least }
+  spare = Candidates { points: other, rank: other.size - most - 1 }
+  if is_red_on_right(needed, spare, direction) { (needed, spare) } else { none }
+}
+
+// Returns a line through both medians, unless red's is on the right in every direction.
+fn find_passing_line(red: Candidates, blue: Candidates) -> Line? {
+  proved require is_right_of(red, blue, Line.vertical(0))
+
+  claim match result {
+    some(line) => red.has_median_on(line) and blue.has_median_on(line)
+    none => every direction: Line { is_right_of(red, blue, direction) }
+  }
+
+  (north, east) = (Line.vertical(0), Line.horizontal(0))
+  (south, west) = (north.reversed(), east.reversed())
+  quarters = [
+    Wedge { start: north, end: west },
+    Wedge { start: west, end: south },
+    Wedge { start: south, end: east },
+    Wedge { start: east, end: north },
+  ]
+
+  // Scattered points nearly always pass between two points of the compass.
+  for quarter in quarters[..3] {
+    if not is_red_on_right(red, blue, quarter.end) { return passing_line(quarter, red, blue) }
+  }
+
+  var rng = pivot_source(red.points, blue.points)
+  for quarter in quarters {
+    if find_passing(quarter, red, blue, edit rng) is some(wedge) {
+      return passing_line(wedge, red, blue)
+    }
+  }
+
+  none
+}
+
+// Returns a part of the wedge that the medians pass in, though red's is on the right at both ends.
+fn find_passing(
+  wedge: Wedge,
+  take red: Candidates,
+  take blue: Candidates,
+  edit rng: Rng,
+) -> Wedge? {
+  middle = try thin_until_split(wedge, edit red, edit blue, edit rng)
+  (first, second) = (Wedge { ..wedge, end: middle }, Wedge { ..wedge, start: middle })
+  if not is_red_on_right(red, blue, middle) { return first }
+
+  find_passing(first, red, blue, edit rng) else find_passing(second, red, blue, edit rng)
+}
+
+// Drops candidates while that's going well, and then returns a direction to split the wedge at.
+// Returns none if red's median turns out to stay on the right throughout.
+fn thin_until_split(
+  wedge: Wedge,
+  edit red: Candidates,
+  edit blue: Candidates,
+  edit rng: Rng,
+) -> Line? {
+  while red.points.size > 1 or blue.points.size > 1 {
+    edit larger = if red.points.size >= blue.points.size { red } else { blue }
+    size = larger.points.size
+    middle = larger.thin_out(wedge, edit rng) else continue
+
+    // Both parts of a split have to be searched, so it only pays once a round drops very few.
+    if size - larger.points.size > size / 8 { continue }
+    if are_apart(red.points, blue.points, wedge.start)
+        and are_apart(red.points, blue.points, wedge.end) {
+      return none
+    }
+
+    return middle
+  }
+
+  none
+}
+
+// Every red point is strictly to the right of every blue one.
+fn are_apart(red: [Point], blue: [Point], direction: Line) -> Bool {
+  require red.size > 0
+
+  var leftmost = red[0]
+  for point in red {
+    if direction.side_of_step(leftmost, point) == :left { leftmost = point }
+  }
+
+  blue.all(point => direction.side_of_step(leftmost, point) == :left)
+}
