@@ -1,7 +1,8 @@
-// Finds the vertical or horizontal lines that halve both sets. There often aren't any, but where
-// there are, they make the tidiest cuts.
+// Finds the vertical or horizontal lines that halve both sets, or are fair to two crews. There
+// often aren't any, but where there are, they make the tidiest cuts.
 
 import ../geometry/line { Line, Point }
+import ./crews { Crews }
 import ./selection
 
 pub type Axis = x | y
@@ -43,11 +44,43 @@ pub fn Axis.halving_span(self, red: [Point], blue: [Point]) -> Span? {
 fn Axis.median_span(self, points: [Point]) -> Span {
   claim every at: Int { result.has(at) == @halves_at(points, at) }
 
-  if points.is_empty() { return Span { low: Int.min_value(), high: Int.max_value() } }
+  @span_leaving(points, points.size / 2, points.size / 2)
+}
+
+// Returns the coordinates at which `line_at` is fair to two crews.
+pub fn Axis.fair_span(self, crews: Crews, red: [Point], blue: [Point]) -> Span? {
+  claim every at: Int {
+    (result is some(span) and span.has(at)) == crews.accept(@line_at(at), red, blue)
+  }
+
+  each_kind = try @share_span(crews, red).overlap(@share_span(crews, blue))
+  each_kind.overlap(@share_span(crews, red + blue))
+}
+
+fn Axis.share_span(self, crews: Crews, points: [Point]) -> Span {
+  claim every at: Int { result.has(at) == crews.can_share(@line_at(at), points) }
+
+  share = crews.share(points.size)
+  match self {
+    :x => @span_leaving(points, share.most, points.size - share.least)
+    :y => @span_leaving(points, points.size - share.least, share.most)
+  }
+}
+
+// Returns the coordinates that have at most these numbers of points strictly below and above them.
+fn Axis.span_leaving(self, points: [Point], below: Size, above: Size) -> Span {
+  require below + above >= points.size - 1
+
+  claim every at: Int {
+    result.has(at)
+      == (points.count(point => @coordinate(point) < at) <= below
+        and points.count(point => @coordinate(point) > at) <= above)
+  }
 
   var coordinates = points.map(point => @coordinate(point))
-  low = nth_least(edit coordinates, (points.size - 1) / 2)
-  high = nth_least(edit coordinates, points.size / 2)
+  var low = Int.min_value(), high = Int.max_value()
+  if above < points.size { low = nth_least(edit coordinates, points.size - 1 - above) }
+  if below < points.size { high = nth_least(edit coordinates, below) }
   Span { low, high }
 }
 
