@@ -5,8 +5,8 @@ pub module
 
 part proofs/tree
 
-import ./cutting/choice { choose_line }
-import ./cutting/crews { Counts }
+import ./cutting/choice { choose_fair_line, choose_line }
+import ./cutting/crews { Counts, Crews, Workers, most_workers }
 import ./cutting/members { enroll, is_in_order, is_roll_of, share_out, splits_ties_in_order }
 import ./cutting/search
 import ./geometry/crossing
@@ -50,7 +50,20 @@ pub data BadRegionCount { count: Int }
 
 BadRegionCount is Shown {
   fn text(self) -> Text {
+    if Workers.of(@count) is none {
+      return "can't divide among {@count} workers, since a count has to be from 1 to {most_workers}"
+    }
+
     "can't make {@count} even regions, since that isn't a power of two"
+  }
+}
+
+// No straight line gives crews of these sizes their shares of both kinds.
+pub data NoFairLine { left_crew: Int, right_crew: Int }
+
+NoFairLine is Shown {
+  fn text(self) -> Text {
+    "no straight line is fair to crews of {@left_crew} and {@right_crew}"
   }
 }
 
@@ -142,6 +155,47 @@ pub fn Region.cut(self) -> Cut {
     red: Kind.red.left_share(@red.size),
     blue: Kind.blue.left_share(@blue.size),
   })
+}
+
+// Cuts the region between two crews of these sizes, so that the left one gets its exact share of
+// red, of blue and of both together, each rounded down or up. Equal crews get the same as `cut`.
+pub fn Region.cut_for(self, left_crew: Int, right_crew: Int) -> Cut
+    fails BadRegionCount | NoFairLine {
+  claim (fails BadRegionCount(_))
+    == (left_crew < 1 or right_crew < 1 or left_crew + right_crew > 1_048_576)
+  claim if succeeds {
+    result.serves(self, Crews { left: left_crew, right: right_crew })
+  }
+
+  claim if succeeds and left_crew == right_crew { identical(result, @cut()) }
+  claim if fails NoFairLine(named) {
+    named == NoFairLine { left_crew, right_crew }
+      and not @has_fair_line(Crews { left: left_crew, right: right_crew })
+  }
+
+  claim terminates
+  claim never panics except ["deep recursion"]
+
+  crews = Crews { left: workers(left_crew), right: workers(right_crew) }
+  _ = workers(crews.left + crews.right)
+  @fair_cut(crews) else fail NoFairLine { left_crew, right_crew }
+}
+
+fn workers(count: Int) -> Workers fails BadRegionCount {
+  Workers.of(count) else fail BadRegionCount { count }
+}
+
+fn Region.fair_cut(self, crews: Crews) -> Cut? {
+  claim match result {
+    some(cut) => cut.serves(self, crews)
+    none => crews.left != crews.right and not @has_fair_line(crews)
+  }
+
+  if crews.left == crews.right { return @cut() }
+
+  (red, blue) = (@red.map(member => member.point), @blue.map(member => member.point))
+  line = try choose_fair_line(@shape, crews, red, blue)
+  @cut_along(line, crews.left_counts(line, red, blue))
 }
 
 fn Region.cut_along(self, line: Line, counts: Counts) -> Cut {
@@ -262,6 +316,46 @@ pub spec fn follows_rule(line: Line, kind: Kind, left: [Member], right: [Member]
     and are_assigned(line, left, right)
     and -1 <= left.size - right.size <= 1
     and left.size == if kind == :red { (count + 1) / 2 } else { count / 2 }
+}
+
+// The cut is fair to the crews, and if they're equal, it halves both kinds.
+spec fn is_fair(
+  crews: Crews,
+  line: Line,
+  left_red: [Member],
+  left_blue: [Member],
+  right_red: [Member],
+  right_blue: [Member],
+) -> Bool {
+  crews.are_fair(
+    left_red.size,
+    left_blue.size,
+    left_red.size + right_red.size,
+    left_blue.size + right_blue.size,
+  )
+    and are_assigned(line, left_red, right_red)
+    and are_assigned(line, left_blue, right_blue)
+    and if crews.left == crews.right {
+      follows_rule(line, :red, left_red, right_red)
+        and follows_rule(line, :blue, left_blue, right_blue)
+    }
+}
+
+spec fn Cut.serves(self, whole: Region, crews: Crews) -> Bool {
+  is_permutation(@left.red + @right.red, whole.red)
+    and is_permutation(@left.blue + @right.blue, whole.blue)
+    and is_fair(crews, @line, @left.red, @left.blue, @right.red, @right.blue)
+    and @splits(whole)
+}
+
+// Some line can give the left crew fair counts, with no member strictly on the wrong side.
+spec fn Region.has_fair_line(self, crews: Crews) -> Bool {
+  (red, blue) = (@red.map(member => member.point), @blue.map(member => member.point))
+  any line: Line {
+    any red_count: Int {
+      any blue_count: Int { crews.can_count(line, red, blue, red_count, blue_count) }
+    }
+  }
 }
 
 pub spec fn Tree.has_fair_cuts(self) -> Bool {

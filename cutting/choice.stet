@@ -1,8 +1,9 @@
-// Chooses a region's cut, among the lines that halve both kinds.
+// Chooses a region's cut, among the lines that halve both kinds or are fair to two crews.
 
 import ../geometry/line { Line, Point }
 import ../geometry/polygon { Bounds, Polygon, halving_line_meets, own_edge_meets }
 import ./axis { Axis, Span, line_at_halves }
+import ./crews { Crews }
 import ./search
 
 // Returns a line that halves both sets and meets the shape, which has to hold them. It prefers a
@@ -14,8 +15,7 @@ pub fn choose_line(shape: Polygon, red: [Point], blue: [Point]) -> Line {
   claim shape.meets(result)
 
   bounds = shape.bounds()
-  axes = if length(bounds, :x) >= length(bounds, :y) { [Axis.x, :y] } else { [Axis.y, :x] }
-  for axis in axes {
+  for axis in longer_first(bounds) {
     if square_cut(bounds, axis, red, blue) is some(line) { return line }
   }
 
@@ -30,6 +30,32 @@ pub fn choose_line(shape: Polygon, red: [Point], blue: [Point]) -> Line {
   line
 }
 
+// Returns a line that's fair to the crews and meets the shape, with the same preference.
+pub fn choose_fair_line(shape: Polygon, crews: Crews, red: [Point], blue: [Point]) -> Line? {
+  proved require every point in red + blue { shape.holds(point) }
+
+  claim match result {
+    some(line) => crews.accept(line, red, blue) and shape.meets(line)
+    none => every line: Line { not crews.accept(line, red, blue) }
+  }
+
+  if red.is_empty() and blue.is_empty() { return choose_line(shape, red, blue) }
+
+  bounds = shape.bounds()
+  for axis in longer_first(bounds) {
+    if fair_square_cut(bounds, axis, crews, red, blue) is some(line) { return line }
+    if fair_square_cut(bounds, axis, crews.swapped(), red, blue) is some(line) {
+      return line.reversed()
+    }
+  }
+
+  search.fair_line(crews, red, blue)
+}
+
+fn longer_first(bounds: Bounds) -> [Axis; 2] {
+  if length(bounds, :x) >= length(bounds, :y) { [:x, :y] } else { [:y, :x] }
+}
+
 fn length(bounds: Bounds, axis: Axis) -> i128 {
   i128(axis.coordinate(bounds.high)) - axis.coordinate(bounds.low)
 }
@@ -37,18 +63,35 @@ fn length(bounds: Bounds, axis: Axis) -> i128 {
 // Returns a line across an axis that halves both sets, and has some of the shape on either side.
 fn square_cut(bounds: Bounds, axis: Axis, red: [Point], blue: [Point]) -> Line? {
   claim if result is some(line) { line.halves(red) and line.halves(blue) }
-  claim if result is some(line) {
-    any at: Int {
-      axis.coordinate(bounds.low) < at < axis.coordinate(bounds.high) and line == axis.line_at(at)
-    }
-  }
+  claim if result is some(line) { crosses(bounds, axis, line) }
 
-  if length(bounds, axis) < 2 { return none }
-
-  inside = Span { low: axis.coordinate(bounds.low) + 1, high: axis.coordinate(bounds.high) - 1 }
+  inside = try inner_span(bounds, axis)
   span = try inside.overlap(try axis.halving_span(red, blue))
   at = span.middle()
   proof line_at_halves(axis, red, at)
   proof line_at_halves(axis, blue, at)  // Both kinds are halved for the same reason.
   axis.line_at(at)
+}
+
+fn fair_square_cut(bounds: Bounds, axis: Axis, crews: Crews, red: [Point], blue: [Point]) -> Line? {
+  claim if result is some(line) {
+    crews.accept(line, red, blue) and crosses(bounds, axis, line)
+  }
+
+  inside = try inner_span(bounds, axis)
+  span = try inside.overlap(try axis.fair_span(crews, red, blue))
+  axis.line_at(span.middle())
+}
+
+// Returns the coordinates that are strictly between the bounds.
+fn inner_span(bounds: Bounds, axis: Axis) -> Span? {
+  if length(bounds, axis) < 2 { return none }
+
+  Span { low: axis.coordinate(bounds.low) + 1, high: axis.coordinate(bounds.high) - 1 }
+}
+
+spec fn crosses(bounds: Bounds, axis: Axis, line: Line) -> Bool {
+  any at: Int {
+    axis.coordinate(bounds.low) < at < axis.coordinate(bounds.high) and line == axis.line_at(at)
+  }
 }

@@ -8,6 +8,17 @@ import ./shapes { encloses, is_split, is_well_formed }
 
 // Checks one cut against the spec's words.
 pub fn check_cut(region: Region, cut: Cut) {
+  for members in [region.red, region.blue] {
+    expect is_halved(members.map(member => member.point), cut.line)
+  }
+
+  expect (cut.left.red.size - cut.right.red.size).abs() <= 1
+  expect (cut.left.blue.size - cut.right.blue.size).abs() <= 1
+  check_parts(region, cut)
+}
+
+// Checks what holds of a cut whatever its crews are.
+pub fn check_parts(region: Region, cut: Cut) {
   check_kind(region.red, cut.line, cut.left.red, cut.right.red)
   check_kind(region.blue, cut.line, cut.left.blue, cut.right.blue)
   expect is_split(region.corners(), cut.line, cut.left.corners(), cut.right.corners())
@@ -24,8 +35,6 @@ pub fn check_cut(region: Region, cut: Cut) {
 }
 
 fn check_kind(members: [Member], line: Line, left: [Member], right: [Member]) {
-  expect is_halved(members.map(member => member.point), line)
-  expect (left.size - right.size).abs() <= 1
   expect (left + right).sorted_by(m => m.index) == members.sorted_by(m => m.index)
 
   on_line = (left + right).filter(member => plain_side(line, member.point) == 0)
@@ -98,7 +107,7 @@ test "points with any coordinates are cut evenly" (red: [Point], blue: [Point]) 
 }
 
 // Returns the vertical or the horizontal lines at whole numbers that pass through a boundary.
-fn square_lines(boundary: [Point], is_vertical: Bool) -> List<Line> {
+pub fn square_lines(boundary: [Point], is_vertical: Bool) -> List<Line> {
   places = boundary.map(corner => if is_vertical { corner.x } else { corner.y }).sorted()
   var lines = List<Line>()
   for place in places[0] + 1..places[places.size - 1] {

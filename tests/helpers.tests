@@ -92,3 +92,29 @@ pub fn is_halved(points: [Point], line: Line) -> Bool {
   sides = points.map(point => plain_side(line, point))
   [1, -1].all(side => 2 * sides.count(each => each == side) <= points.size)
 }
+
+// Returns the points, and their reflections in both axes.
+pub fn mirrored(points: [(Int, Int)]) -> List<Point> {
+  var all = List<Point>()
+  for (x, y) in points {
+    for point in [at(x, y), at(-x, y), at(x, -y), at(-x, -y)] { all.push_unique(point) }
+  }
+
+  all
+}
+
+// The ticket's twelve points, each 5 from the origin.
+pub fn ring() -> List<Point> { mirrored([(5, 0), (0, 5), (3, 4), (4, 3)]) }
+
+// The same, with just one line through the origin that leaves only four on each side.
+pub fn dented_ring() -> List<Point> {
+  ring().map(point => if point.y == 0 { at(point.x / 5 * 6, point.x / 5 * 8) } else { point })
+}
+
+pub fn wide_ring() -> List<Point> {
+  mirrored([(25, 0), (0, 25), (7, 24), (24, 7), (15, 20), (20, 15)])
+}
+
+pub fn moved(points: [Point], east: Int) -> List<Point> {
+  points.map(point => at(point.x + east, point.y))
+}

@@ -1,0 +1,154 @@
+import halves { BadRegionCount, Cut, Line, Member, NoFairLine, Point, Region }
+import random
+
+import ./cut { check_cut, check_parts, square_lines }
+import ./fairness { Crew, chosen_counts, has_fair_line, is_fair, ringed_town }
+import ./helpers {
+  Cell, Layout, Step, at, boundary_around, box, dented_ring, moved, on_grid, ring, wide_ring,
+}
+
+pub fn points_of(members: [Member]) -> List<Point> { members.map(member => member.point) }
+
+pub fn readme_town() -> Region {
+  shops = [at(1, 1), at(2, 7), at(4, 3), at(8, 2)]
+  homes = [at(1, 4), at(3, 9), at(5, 6), at(6, 1), at(7, 8), at(9, 5), at(9, 9), at(9, 9)]
+  Region.new(shops, homes, box(0, 10)) catch e { panic("{e}") }
+}
+
+pub fn ring_with_a_shop_off_center() -> Region {
+  Region.new(List.filled(4, at(0, 0)) + [at(24, 0)], wide_ring(), box(-30, 30)) catch e {
+    panic("{e}")
+  }
+}
+
+pub fn two_rings() -> Region {
+  shops = List.filled(3, at(-10, 0)) + List.filled(3, at(10, 0))
+  boundary = [at(-20, -6), at(20, -6), at(20, 6), at(-20, 6)]
+  Region.new(shops, moved(ring(), -10) + moved(ring(), 10), boundary) catch e { panic("{e}") }
+}
+
+// Checks a cut, or its refusal, against the ticket's words.
+pub fn checked_cut(region: Region, left: Int, right: Int) -> Cut? {
+  (red, blue) = (points_of(region.red), points_of(region.blue))
+  cut = region.cut_for(left, right) catch NoFairLine(e) {
+    expect e == NoFairLine { left_crew: left, right_crew: right }
+    expect not has_fair_line(red, blue, left, right)
+    return none
+  }
+
+  expect chosen_counts(cut.line, red, blue, left, right) == (cut.left.red.size, cut.left.blue.size)
+  if left == right {
+    expect cut.line == region.cut().line
+    check_cut(region, cut)
+  } else {
+    check_parts(region, cut)
+  }
+
+  cut
+}
+
+test "crews of 3 and 1 share the README's town, and equal crews halve it" {
+  town = readme_town()
+  cut = town.cut_for(3, 1)
+  expect cut.left.red.size == 3 and cut.left.blue.size == 6
+
+  (equal, halved) = (town.cut_for(5, 5), town.cut())
+  expect equal.line == halved.line
+  expect equal.left.red == halved.left.red and equal.left.blue == halved.left.blue
+}
+
+test "a crew below 1, or crews that pass the limit together, are a bad count" {
+  town = readme_town()
+  expect town.cut_for(0, 2) fails BadRegionCount { count: 0 }
+  expect town.cut_for(2, -3) fails BadRegionCount { count: -3 }
+  expect town.cut_for(0, 0) fails BadRegionCount { count: 0 }
+  expect town.cut_for(1_048_576, 1) fails BadRegionCount { count: 1_048_577 }
+  expect town.cut_for(524_289, 524_289) fails BadRegionCount { count: 1_048_578 }
+  expect town.cut_for(Int.max_value(), Int.max_value()) fails BadRegionCount { .. }
+  expect checked_cut(town, 1_048_575, 1) is not none
+}
+
+test "no line is fair when the shops are in the middle of a ring of homes" {
+  town = Region.new(List.filled(3, at(0, 0)), ring(), box(-10, 10))
+  expect town.cut_for(1, 2) fails NoFairLine { left_crew: 1, right_crew: 2 }
+  expect town.cut_for(2, 1) fails NoFairLine { left_crew: 2, right_crew: 1 }
+  expect ring_with_a_shop_off_center().cut_for(2, 3) fails NoFairLine { .. }
+  expect "{NoFairLine { left_crew: 2, right_crew: 3 }}"
+    == "no straight line is fair to crews of 2 and 3"
+}
+
+test "the only fair line is found" {
+  cut = Region.new(List.filled(3, at(0, 0)), dented_ring(), box(-10, 10)).cut_for(1, 2)
+  expect cut.line.side_of(at(0, 0)) == :on and cut.line.side_of(at(3, 4)) == :on
+  expect cut.left.red.map(member => member.index) == [0]
+  expect cut.left.blue.map(member => cut.line.side_of(member.point)) == List.filled(4, :left)
+}
+
+test "a vertical line faces south if the left crew has to have the east" {
+  expect ring_with_a_shop_off_center().cut_for(1, 4).line == Line.vertical(20).reversed()
+}
+
+test "two rings are halved between them" {
+  expect two_rings().cut_for(3, 3).line == Line.vertical(0)
+}
+
+test "any small boundary is cut fairly" (
+  red: [Cell],
+  blue: [Cell],
+  spare: [Cell],
+  start: Step,
+  is_clockwise: Bool,
+  left: Crew,
+  right: Crew,
+) {
+  boundary = boundary_around(on_grid(red + blue + spare), start, is_clockwise) else return
+  _ = checked_cut(Region.new(on_grid(red), on_grid(blue), boundary), left, right)
+}
+
+test "points with any coordinates are cut fairly" (
+  red: [Point],
+  blue: [Point],
+  left: Crew,
+  right: Crew,
+) {
+  _ = checked_cut(Region.new(red, blue, box(Int.min_value(), Int.max_value())), left, right)
+}
+
+test "every pair of layouts is cut fairly" {
+  var rng = random.new(1)
+  (red, blue) = (each(Layout.all).points(31, edit rng), each(Layout.all).points(23, edit rng))
+  region = Region.new(red, blue, box(Int.min_value(), Int.max_value()))
+  for (left, right) in [(1, 2), (3, 2), (1, 40), (499, 500)] {
+    _ = checked_cut(region, left, right)
+  }
+}
+
+test "a ring of homes is cut fairly, or can't be" {
+  var rng = random.new(2)
+  for _ in 0..100 {
+    (shops, homes) = ringed_town(8, edit rng)
+    _ = checked_cut(Region.new(shops, homes, box(-8, 8)), rng.between(1, 4), rng.between(1, 4))
+  }
+}
+
+test "a square cut is made whenever one is fair, across the longer side and facing north or east if it can be" {
+  var rng = random.new(3)
+  for _ in 0..2000 {
+    (red, blue) =
+      (Layout.crowded.points(rng.below(7), edit rng), Layout.crowded.points(rng.below(7), edit rng))
+    (left, right) = [(1, 2), (2, 1), (2, 3), (5, 1)][rng.below(4)]
+    boundary =
+      boundary_around(red + blue + Layout.crowded.points(2, edit rng), 0, false) else continue
+    (vertical, horizontal) = (square_lines(boundary, true), square_lines(boundary, false))
+    axes = if vertical.size >= horizontal.size {
+      [vertical, horizontal]
+    } else {
+      [horizontal, vertical]
+    }
+
+    choices = axes.flat_map(lines => [lines, lines.map(line => line.reversed())])
+    fair = choices.map(lines => lines.filter(line => is_fair(line, red, blue, left, right)))
+    best = fair.first_where(lines => not lines.is_empty()) else continue
+    expect best.has(Region.new(red, blue, boundary).cut_for(left, right).line)
+  }
+}
