@@ -1,5 +1,6 @@
 // Finds one straight line that halves two sets of points at once, and repeats the cut to make
-// convex regions that are balanced in both kinds. The two kinds are called red and blue.
+// convex regions that are balanced in both kinds. The two kinds are called red and blue. A cut may
+// also share them between two crews of unequal sizes, which serves counts that halving can't reach.
 
 pub module
 
@@ -45,16 +46,12 @@ Outside is Shown {
   fn text(self) -> Text { "{@kind.name} point {@index} is outside the boundary" }
 }
 
-// Halving can only make 1, 2, 4, 8 or another power of two of regions with even loads.
+// A count of workers, in one crew or in all, is below 1 or above 1,048,576.
 pub data BadRegionCount { count: Int }
 
 BadRegionCount is Shown {
   fn text(self) -> Text {
-    if Workers.of(@count) is none {
-      return "can't divide among {@count} workers, since a count has to be from 1 to {most_workers}"
-    }
-
-    "can't make {@count} even regions, since that isn't a power of two"
+    "can't divide among {@count} workers, since a count has to be from 1 to {most_workers}"
   }
 }
 
@@ -64,6 +61,15 @@ pub data NoFairLine { left_crew: Int, right_crew: Int }
 NoFairLine is Shown {
   fn text(self) -> Text {
     "no straight line is fair to crews of {@left_crew} and {@right_crew}"
+  }
+}
+
+// The count is allowed, but each way of splitting it into two crews came to a dead end.
+pub data NoEvenDivision { count: Int }
+
+NoEvenDivision is Shown {
+  fn text(self) -> Text {
+    "no even division by straight cuts was found for {@count} workers"
   }
 }
 
@@ -224,44 +230,42 @@ fn Region.cut_along(self, line: Line, counts: Counts) -> Cut {
   }
 }
 
-// Cuts the region, and then its parts, until there are this many regions. The count has to be a
-// power of two. If it's more than there are points, some regions have no members.
-pub fn Region.divide(self, count: Int) -> Tree fails BadRegionCount {
-  claim fails == not halves_to_one(count)
+// Cuts the region, and then its parts, until there are this many regions. A power of two can always
+// be reached, and nearly any other count can. If it's more than there are points, some regions have
+// no members.
+pub fn Region.divide(self, count: Int) -> Tree fails BadRegionCount | NoEvenDivision {
+  claim (fails BadRegionCount(_)) == (count < 1 or count > 1_048_576)
+  claim if fails NoEvenDivision(named) { named.count == count and not halves_to_one(count) }
   claim if succeeds { result.divides(self, count) and result.tiles(self) }
+  claim if succeeds and halves_to_one(count) { result.is_balanced() }
   claim terminates
   claim never panics except ["deep recursion"]
 
-  if not is_power_of_two(count) { fail BadRegionCount { count } }
-
-  cut_into(self, count)
+  cut_into(self, workers(count)) else fail NoEvenDivision { count }
 }
 
-fn is_power_of_two(count: Int) -> Bool {
-  claim result == halves_to_one(count)
-
-  var rest = count
-  while rest > 1 and rest % 2 == 0 { rest /= 2 }
-
-  rest == 1
-}
-
-fn cut_into(take region: Region, count: Int) -> Tree {
-  proved require halves_to_one(count)
-
-  claim result.divides(old region, count) and result.tiles(old region)
+// Tries each way to split the workers, from the most even to the least, and takes the first that
+// works all the way down.
+fn cut_into(region: Region, count: Workers) -> Tree? {
+  claim if result is some(tree) { tree.divides(region, count) and tree.tiles(region) }
+  claim if halves_to_one(count) { result is some(tree) and tree.is_balanced() }
   claim terminates
 
-  if count <= 1 { return :leaf(region) }
+  if count == 1 { return :leaf(region) }
 
-  Cut { line, left, right } = region.cut()
-  spec cut = Cut { line, left, right }
+  for smaller in reverse 1..count / 2 + 1 {
+    crews = Crews { left: smaller, right: count - smaller }
+    cut = region.fair_cut(crews) else continue
 
-  // allow(deep-input): the count halves at each level, so there are at most 62.
-  (left_tree, right_tree) = (cut_into(left, count / 2), cut_into(right, count / 2))
-  proof fork_divides(region, cut, left_tree, right_tree, count)
-  proof fork_tiles(region, cut, left_tree, right_tree)
-  :fork(line, left_tree, right_tree)
+    // allow(deep-input): a crew is only small once every more even split has been tried and failed.
+    left = cut_into(cut.left, crews.left) else continue
+    right = cut_into(cut.right, crews.right) else continue
+    proof fork_divides(region, crews, cut, left, right)
+    proof fork_tiles(region, cut, left, right)
+    return :fork(cut.line, left, right)
+  }
+
+  none
 }
 
 // Returns the regions at the tree's leaves, with each cut's left side before its right.
@@ -358,14 +362,30 @@ spec fn Region.has_fair_line(self, crews: Crews) -> Bool {
   }
 }
 
+// Each line is fair to the workers on its two sides, and the smaller crew is on its left.
 pub spec fn Tree.has_fair_cuts(self) -> Bool {
   match self {
     :leaf(_) => true
-    :fork(line, left, right) => follows_rule(line, :red, left.red(), right.red())
-      and follows_rule(line, :blue, left.blue(), right.blue())
-      and left.leaves().size == right.leaves().size
+    :fork(line, left, right) => 1 <= left.leaves().size <= right.leaves().size <= most_workers
+      and is_fair(
+        Crews { left: left.leaves().size, right: right.leaves().size },
+        line,
+        left.red(),
+        left.blue(),
+        right.red(),
+        right.blue(),
+      )
       and left.has_fair_cuts()
       and right.has_fair_cuts()
+  }
+}
+
+// Each line has as many regions on its left as on its right.
+pub spec fn Tree.is_balanced(self) -> Bool {
+  match self {
+    :leaf(_) => true
+    :fork(_, left, right) =>
+      left.leaves().size == right.leaves().size and left.is_balanced() and right.is_balanced()
   }
 }
 

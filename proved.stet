@@ -7,9 +7,16 @@ import ./geometry/spot { Spot, spot_at, spot_offset }
 import ./halves { Line, Member, Point, Region, Tree, halves_to_one, halving_line, separates }
 
 pub fn divide_points(red: [Point], blue: [Point], boundary: [Point], count: Int) -> List<Region> {
-  // Any points inside a convex boundary can be divided, however large their coordinates are.
+  // Any points inside a convex boundary can be divided among a power of two, however large their
+  // coordinates are.
   spec are_inside = every point in red + blue { is_within(boundary, spot_at(point)) }
-  claim if is_convex_boundary(boundary) and are_inside and halves_to_one(count) { succeeds }
+  claim if is_convex_boundary(boundary)
+      and are_inside
+      and halves_to_one(count)
+      and count <= 1_048_576 {
+    succeeds
+  }
+
   claim terminates
   claim never panics except ["deep recursion"]
 

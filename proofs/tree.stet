@@ -2,26 +2,15 @@
 
 part of halves
 
-proof fn fork_divides(whole: Region, cut: Cut, left: Tree, right: Tree, count: Int) {
-  require count > 1, count % 2 == 0
-  require is_permutation(cut.left.red + cut.right.red, whole.red)
-  require is_permutation(cut.left.blue + cut.right.blue, whole.blue)
-  require follows_rule(cut.line, :red, cut.left.red, cut.right.red)
-  require follows_rule(cut.line, :blue, cut.left.blue, cut.right.blue)
-  require left.divides(cut.left, count / 2), right.divides(cut.right, count / 2)
+proof fn fork_divides(whole: Region, crews: Crews, cut: Cut, left: Tree, right: Tree) {
+  spec count = crews.left + crews.right
+
+  require crews.left <= crews.right, cut.serves(whole, crews)
+  require left.divides(cut.left, crews.left), right.divides(cut.right, crews.right)
 
   claim Tree.fork(cut.line, left, right).divides(whole, count)
 
   tree = Tree.fork(cut.line, left, right)
-  rule_survives_reordering(cut.line, :red, cut.left.red, cut.right.red, left.red(), right.red())
-  rule_survives_reordering(
-    cut.line,
-    :blue,
-    cut.left.blue,
-    cut.right.blue,
-    left.blue(),
-    right.blue(),
-  )
   prove tree.has_fair_cuts()
   prove tree.red() == left.red() + right.red()
   prove tree.blue() == left.blue() + right.blue()
@@ -31,7 +20,6 @@ proof fn fork_divides(whole: Region, cut: Cut, left: Tree, right: Tree, count: I
   prove cut.left.blue.size + cut.right.blue.size == whole.blue.size
   prove every region in tree.leaves() { is_even_share(region.red.size, whole.red.size, count) }
   prove every region in tree.leaves() { is_even_share(region.blue.size, whole.blue.size, count) }
-  prove -1 <= cut.left.load() - cut.right.load() <= 1
   prove every region in tree.leaves() { is_even_share(region.load(), whole.load(), count) }
 }
 

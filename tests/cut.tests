@@ -77,7 +77,8 @@ fn complaint(blue: [Point], boundary: [Point], count: Int) -> Text {
 
 test "each failure says what's wrong" {
   expect complaint([at(1, 1), at(5, 2)], box(0, 4), 2) == "blue point 1 is outside the boundary"
-  expect complaint([], box(0, 4), 6) == "can't make 6 even regions, since that isn't a power of two"
+  expect complaint([], box(0, 4), -3)
+    == "can't divide among -3 workers, since a count has to be from 1 to 1048576"
   expect complaint([], box(0, 0), 2) == "the boundary needs three corners that aren't on one line"
   expect complaint([], box(0, 4) + box(0, 4), 2)
     == "the boundary isn't convex, or its corners aren't in order"

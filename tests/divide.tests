@@ -36,8 +36,10 @@ fn check_division(red: [Point], blue: [Point], boundary: [Point], count: Int) {
   whole = Region.new(red, blue, boundary)
   tree = whole.divide(count)
   check_tree(whole, tree)
+  check_regions(red, blue, tree.regions(), count)
+}
 
-  regions = tree.regions()
+pub fn check_regions(red: [Point], blue: [Point], regions: [Region], count: Int) {
   expect regions.size == count
   check_loads(red, regions.map(region => region.red))
   check_loads(blue, regions.map(region => region.blue))
@@ -125,12 +127,12 @@ test "there can be more regions than points" {
   check_division([], [], [at(0, 0), at(1, 0), at(0, 1)], 8)
 }
 
-test "a count that isn't a power of two is refused" {
-  count = each(Int.min_value(), -2, 0, 3, 6, Int.max_value())
-  expect Region.new([], [], box(0, 4)).divide(count) fails BadRegionCount { .. }
+test "a count below 1 or above the limit is refused" {
+  count = each(Int.min_value(), -3, -2, 0, 1_048_577, 1 << 21, Int.max_value())
+  expect Region.new([], [], box(0, 4)).divide(count) fails BadRegionCount(e) and e.count == count
 }
 
-fn outlines(tree: Tree) -> List<Text> {
+pub fn outlines(tree: Tree) -> List<Text> {
   tree.regions().map(region => region.corners().map(corner => "{corner}").sorted().join(" "))
 }
 
@@ -142,10 +144,11 @@ test "the order of the input changes no region, however deep" {
   var rng = random.new(4)
   var red = each(Layout.all).points(60, edit rng), blue = each(Layout.all).points(41, edit rng)
   boundary = box(Int.min_value(), Int.max_value())
-  first = Region.new(red, blue, boundary).divide(8)
+  count = each(8, 11)
+  first = Region.new(red, blue, boundary).divide(count)
   rng.shuffle(edit red)
   rng.shuffle(edit blue)
-  second = Region.new(red, blue, boundary).divide(8)
+  second = Region.new(red, blue, boundary).divide(count)
   expect outlines(first) == outlines(second) and points_of(first) == points_of(second)
 }
 
@@ -156,6 +159,7 @@ test "a boundary's start, its direction and extra corners change no region" (
   start: Step,
   is_clockwise: Bool,
   has_extra_corners: Bool,
+  is_halving: Bool,
 ) {
   // Everything is doubled, so that the middle of each edge can be a corner too.
   (red_points, blue_points) = (doubled(red), doubled(blue))
@@ -165,8 +169,9 @@ test "a boundary's start, its direction and extra corners change no region" (
   other = if has_extra_corners { with_midpoints(turned) } else { turned }
 
   // With this many regions, some are empty and too small for a square cut.
-  first = Region.new(red_points, blue_points, plain).divide(256)
-  second = Region.new(red_points, blue_points, other).divide(256)
+  count = if is_halving { 256 } else { 211 }
+  first = Region.new(red_points, blue_points, plain).divide(count)
+  second = Region.new(red_points, blue_points, other).divide(count)
   expect outlines(first) == outlines(second) and points_of(first) == points_of(second)
 }
 
