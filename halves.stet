@@ -246,8 +246,8 @@ pub fn Region.divide(self, count: Int) -> Tree fails BadRegionCount | NoEvenDivi
 
 // Tries each way to split the workers, from the most even to the least, and takes the first that
 // works all the way down.
-fn cut_into(region: Region, count: Workers) -> Tree? {
-  claim if result is some(tree) { tree.divides(region, count) and tree.tiles(region) }
+fn cut_into(take region: Region, count: Workers) -> Tree? {
+  claim if result is some(tree) { tree.divides(old region, count) and tree.tiles(old region) }
   claim if halves_to_one(count) { result is some(tree) and tree.is_balanced() }
   claim terminates
 
@@ -255,14 +255,15 @@ fn cut_into(region: Region, count: Workers) -> Tree? {
 
   for smaller in reverse 1..count / 2 + 1 {
     crews = Crews { left: smaller, right: count - smaller }
-    cut = region.fair_cut(crews) else continue
+    Cut { line, left, right } = region.fair_cut(crews) else continue
+    spec cut = Cut { line, left, right }
 
     // allow(deep-input): a crew is only small once every more even split has been tried and failed.
-    left = cut_into(cut.left, crews.left) else continue
-    right = cut_into(cut.right, crews.right) else continue
-    proof fork_divides(region, crews, cut, left, right)
-    proof fork_tiles(region, cut, left, right)
-    return :fork(cut.line, left, right)
+    left_tree = cut_into(left, crews.left) else continue
+    right_tree = cut_into(right, crews.right) else continue
+    proof fork_divides(region, crews, cut, left_tree, right_tree)
+    proof fork_tiles(region, cut, left_tree, right_tree)
+    return :fork(line, left_tree, right_tree)
   }
 
   none

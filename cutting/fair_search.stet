@@ -92,7 +92,7 @@ fn find_passing(
   (first, second) = (Wedge { ..wedge, end: middle }, Wedge { ..wedge, start: middle })
   if not is_red_on_right(red, blue, middle) { return first }
 
-  find_passing(first, red, blue, edit rng) else find_passing(second, red, blue, edit rng)
+  find_passing(first, copy red, copy blue, edit rng) else find_passing(second, red, blue, edit rng)
 }
 
 // Drops candidates while that's going well, and then returns a direction to split the wedge at.
@@ -103,25 +103,27 @@ fn thin_until_split(
   edit blue: Candidates,
   edit rng: Rng,
 ) -> Line? {
+  // Both parts of a split have to be searched, so it's put off until several rounds in a row have
+  // dropped very few. One such round is often just an unlucky pivot.
+  var poor_rounds = 0
   while red.points.size > 1 or blue.points.size > 1 {
     edit larger = if red.points.size >= blue.points.size { red } else { blue }
     size = larger.points.size
     middle = larger.thin_out(wedge, edit rng) else continue
-
-    // Both parts of a split have to be searched, so it only pays once a round drops very few.
-    if size - larger.points.size > size / 8 { continue }
-    if are_apart(red.points, blue.points, wedge.start)
-        and are_apart(red.points, blue.points, wedge.end) {
-      return none
+    poor_rounds = if size - larger.points.size > size / 8 { 0 } else { poor_rounds + 1 }
+    if poor_rounds == 4 {
+      return if wedge.keeps_apart(red.points, blue.points) { none } else { middle }
     }
-
-    return middle
   }
 
   none
 }
 
-// Every red point is strictly to the right of every blue one.
+// Throughout the wedge, every red point is strictly to the right of every blue one.
+fn Wedge.keeps_apart(self, red: [Point], blue: [Point]) -> Bool {
+  are_apart(red, blue, @start) and are_apart(red, blue, @end)
+}
+
 fn are_apart(red: [Point], blue: [Point], direction: Line) -> Bool {
   require red.size > 0
 

@@ -79,8 +79,8 @@ fn line_through_medians(take red_points: List<Point>, take blue_points: List<Poi
 }
 
 // Returns a line through both medians, in a direction in which they pass each other.
-fn passing_line(take wedge: Wedge, take red: Candidates, take blue: Candidates) -> Line {
-  proved require wedge.has_passing(red, blue)
+fn passing_line(first: Wedge, take red: Candidates, take blue: Candidates) -> Line {
+  proved require first.has_passing(red, blue)
 
   claim (old red).has_median_on(result) and (old blue).has_median_on(result)
 
@@ -88,6 +88,7 @@ fn passing_line(take wedge: Wedge, take red: Candidates, take blue: Candidates) 
   spec all_blue = blue
   spec all_points = red.points + blue.points
 
+  var wedge = first
   var rng = pivot_source(red.points, blue.points)
   while red.points.size > 1 or blue.points.size > 1 {
     // The medians pass each other inside the wedge, and there the candidates still have them.

@@ -137,3 +137,23 @@ test "in a ring of homes, a fair line is found just when there is one" {
   // Both answers have to be common, or this would test little.
   expect 30 < found < 270
 }
+
+// Returns every integer point on the border of a square that's tilted like a diamond.
+fn diamond(radius: Int) -> List<Point> {
+  List
+    .filled_by(radius, x => x)
+    .flat_map(x => [at(x, radius - x), at(radius - x, -x), at(-x, x - radius), at(x - radius, x)])
+}
+
+// If the search tried every pair of points, or dropped few in each round, this would run out of
+// time.
+test "one fair line is found among many points, and without it they're refused" {
+  crews = Crews { left: 1, right: 2 }
+  (shops, homes) = (List.filled(3, at(0, 0)), diamond(24_000))
+  expect fair_line(crews, shops, homes) is none
+
+  // With a third of the homes on one line through the shops, it leaves just a third on each side.
+  road = List.filled_by(48_000, k => at(1009 * (k - 24_000), 997 * (k - 24_000)))
+  line = fair_line(crews, shops, homes + road) else panic("the road is fair")
+  expect line.side_of(at(0, 0)) == :on and line.side_of(at(1009, 997)) == :on
+}
