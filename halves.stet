@@ -7,7 +7,10 @@ pub module
 part proofs/tree
 
 import ./cutting/choice { choose_fair_line, choose_line }
-import ./cutting/crews { Counts, Crews, Workers, most_workers }
+import ./cutting/crews {
+  Counts, Crews, Workers, equal_crews_halve, even_shares_nest, fair_counts_need_a_fair_line,
+  is_even_share, most_workers,
+}
 import ./cutting/members { enroll, is_in_order, is_roll_of, share_out, splits_ties_in_order }
 import ./cutting/search
 import ./geometry/crossing
@@ -170,7 +173,8 @@ pub fn Region.cut_for(self, left_crew: Int, right_crew: Int) -> Cut
   claim (fails BadRegionCount(_))
     == (left_crew < 1 or right_crew < 1 or left_crew + right_crew > 1_048_576)
   claim if succeeds {
-    result.serves(self, Crews { left: left_crew, right: right_crew })
+    crews = Crews { left: left_crew, right: right_crew }
+    result.serves(self, crews) and result.rounds_by_rule(self, crews)
   }
 
   claim if succeeds and left_crew == right_crew { identical(result, @cut()) }
@@ -193,14 +197,22 @@ fn workers(count: Int) -> Workers fails BadRegionCount {
 
 fn Region.fair_cut(self, crews: Crews) -> Cut? {
   claim match result {
-    some(cut) => cut.serves(self, crews)
+    some(cut) => cut.serves(self, crews) and cut.rounds_by_rule(self, crews)
     none => crews.left != crews.right and not @has_fair_line(crews)
   }
 
-  if crews.left == crews.right { return @cut() }
+  if crews.left == crews.right {
+    cut = @cut()
+    proof halving_is_fair(self, crews, cut)
+    return cut
+  }
 
   (red, blue) = (@red.map(member => member.point), @blue.map(member => member.point))
-  line = try choose_fair_line(@shape, crews, red, blue)
+  line = choose_fair_line(@shape, crews, red, blue) else {
+    proof fair_counts_need_a_fair_line(crews, red, blue)
+    return none
+  }
+
   @cut_along(line, crews.left_counts(line, red, blue))
 }
 
@@ -250,10 +262,14 @@ fn cut_into(take region: Region, count: Workers) -> Tree? {
   claim if result is some(tree) { tree.divides(old region, count) and tree.tiles(old region) }
   claim if halves_to_one(count) { result is some(tree) and tree.is_balanced() }
   claim terminates
+  decreases count
 
   if count == 1 { return :leaf(region) }
 
   for smaller in reverse 1..count / 2 + 1 {
+    // A power of two never gets past its first split.
+    invariant not halves_to_one(count) or smaller == count / 2 + 1
+
     crews = Crews { left: smaller, right: count - smaller }
     Cut { line, left, right } = region.fair_cut(crews) else continue
     spec cut = Cut { line, left, right }
@@ -353,6 +369,11 @@ spec fn Cut.serves(self, whole: Region, crews: Crews) -> Bool {
     and @splits(whole)
 }
 
+spec fn Cut.rounds_by_rule(self, whole: Region, crews: Crews) -> Bool {
+  (red, blue) = (whole.red.map(member => member.point), whole.blue.map(member => member.point))
+  crews.choose(@line, red, blue, @left.red.size, @left.blue.size)
+}
+
 // Some line can give the left crew fair counts, with no member strictly on the wrong side.
 spec fn Region.has_fair_line(self, crews: Crews) -> Bool {
   (red, blue) = (@red.map(member => member.point), @blue.map(member => member.point))
@@ -388,11 +409,6 @@ pub spec fn Tree.is_balanced(self) -> Bool {
     :fork(_, left, right) =>
       left.leaves().size == right.leaves().size and left.is_balanced() and right.is_balanced()
   }
-}
-
-// The load is the total divided by the count, rounded up or down.
-pub spec fn is_even_share(load: Int, total: Int, count: Int) -> Bool {
-  (load - 1) * count < total < (load + 1) * count
 }
 
 pub spec fn Tree.divides(self, whole: Region, count: Int) -> Bool {

@@ -1,9 +1,11 @@
 // Chooses a region's cut, among the lines that halve both kinds or are fair to two crews.
 
 import ../geometry/line { Line, Point }
-import ../geometry/polygon { Bounds, Polygon, halving_line_meets, own_edge_meets }
+import ../geometry/polygon {
+  Bounds, Polygon, halving_line_meets, line_through_meets, own_edge_meets,
+}
 import ./axis { Axis, Span, line_at_halves }
-import ./crews { Crews }
+import ./crews { Crews, reversing_swaps_crews, share_is_within }
 import ./search
 
 // Returns a line that halves both sets and meets the shape, which has to hold them. It prefers a
@@ -39,17 +41,22 @@ pub fn choose_fair_line(shape: Polygon, crews: Crews, red: [Point], blue: [Point
     none => every line: Line { not crews.accept(line, red, blue) }
   }
 
+  proof share_is_within(crews, 0)
   if red.is_empty() and blue.is_empty() { return choose_line(shape, red, blue) }
 
   bounds = shape.bounds()
   for axis in longer_first(bounds) {
     if fair_square_cut(bounds, axis, crews, red, blue) is some(line) { return line }
     if fair_square_cut(bounds, axis, crews.swapped(), red, blue) is some(line) {
+      proof reversing_swaps_crews(crews, line, red, blue)
+      prove shape.meets(line)
       return line.reversed()
     }
   }
 
-  search.fair_line(crews, red, blue)
+  line = try search.fair_line(crews, red, blue)
+  proof line_through_meets(shape, line, red + blue)
+  line
 }
 
 fn longer_first(bounds: Bounds) -> [Axis; 2] {

@@ -1,5 +1,7 @@
 // What makes a cut fair between two crews, and how many points of each kind the left one gets.
 
+part proofs/shares
+
 import ../geometry/line { Line, Point }
 
 // Even an empty region takes about 500 bytes, so without a limit a slip could use up the memory.
@@ -30,15 +32,12 @@ pub fn Crews.share(self, total: Size) -> Share {
 pub fn Crews.left_counts(self, line: Line, red: [Point], blue: [Point]) -> Counts {
   proved require @accept(line, red, blue)
 
-  claim @can_count(line, red, blue, result.red, result.blue)
-  claim every red_count: Int {
-    every blue_count: Int {
-      if @can_count(line, red, blue, red_count, blue_count) {
-        red_count < result.red or (red_count == result.red and blue_count >= result.blue)
-      }
-    }
-  }
+  claim @choose(line, red, blue, result.red, result.blue)
 
+  proof shares_add_up(self, red.size, blue.size)
+  proof sides_add_up(line, red, blue)
+  prove red.count(point => line.side_of(point) != :right) == red.size - line.count_right(red)
+  prove blue.count(point => line.side_of(point) == :left) == line.count_left(blue)
   both = @share(red.size + blue.size)
   most_red = min(@share(red.size).most, red.count(point => line.side_of(point) != :right))
   least_blue = max(@share(blue.size).least, blue.count(point => line.side_of(point) == :left))
@@ -46,9 +45,17 @@ pub fn Crews.left_counts(self, line: Line, red: [Point], blue: [Point]) -> Count
   Counts { red: red_count, blue: max(least_blue, both.least - red_count) }
 }
 
-pub spec fn Crews.least(self, total: Int) -> Int { total * @left / (@left + @right) }
+// The left crew's exact share, rounded down.
+pub spec fn Crews.least(self, total: Int) -> Int {
+  opaque
 
+  total * @left / (@left + @right)
+}
+
+// The same, rounded up.
 pub spec fn Crews.most(self, total: Int) -> Int {
+  opaque
+
   (total * @left + @left + @right - 1) / (@left + @right)
 }
 
@@ -71,6 +78,24 @@ pub spec fn Crews.can_count(
   @are_fair(red_count, blue_count, red.size, blue.size)
     and line.can_leave(red, red_count)
     and line.can_leave(blue, blue_count)
+}
+
+// Of all the counts that the left side can have, these have the most red, and then the fewest blue.
+pub spec fn Crews.choose(
+  self,
+  line: Line,
+  red: [Point],
+  blue: [Point],
+  red_count: Int,
+  blue_count: Int,
+) -> Bool {
+  @can_count(line, red, blue, red_count, blue_count) and every other_red: Int {
+    every other_blue: Int {
+      if @can_count(line, red, blue, other_red, other_blue) {
+        other_red < red_count or (other_red == red_count and other_blue >= blue_count)
+      }
+    }
+  }
 }
 
 // The line can give the left crew its share of these points, rounded one way or the other.

@@ -13,7 +13,7 @@
 // The terms that the claims use, and the reasons that they hold, are in proofs/.
 
 part fair_search
-part proofs/medians, proofs/wedges, proofs/progress, proofs/order
+part proofs/medians, proofs/wedges, proofs/progress, proofs/order, proofs/clashes
 
 import random { Rng }
 import sha256 { Sha256 }
@@ -21,7 +21,7 @@ import sorted
 
 import ../geometry/line { Line, Point, Side, is_side_for }
 import ./axis { Axis, Span }
-import ./crews { Crews }
+import ./crews { Crews, share_is_within, shares_add_up, sides_add_up }
 
 // The directions that a counterclockwise turn from start to end goes through, which is at most a
 // quarter turn. Red's median is to the right of blue's at the start, and isn't at the end.
@@ -200,7 +200,7 @@ fn Candidates.side_of_median(self, direction: Line, point: Point) -> Side {
 // direction strictly inside the wedge in which a random candidate passes the pivot. If none does,
 // at least one candidate has been dropped, so the search always gets somewhere.
 fn Candidates.thin_out(edit self, wedge: Wedge, edit rng: Rng) -> Line? {
-  claim @stands_for(old self, wedge)
+  claim @stands_for(old self, wedge) and @points.size <= old @points.size
   claim every point in @points { (old @points).has(point) }
   claim match result {
     some(direction) => wedge.swaps(direction.from, direction.to)

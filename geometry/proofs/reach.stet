@@ -66,6 +66,16 @@ pub proof fn halving_line_meets(shape: Polygon, line: Line, points: [Point]) {
   prove any point in points { line.offset(point) <= 0 }
 }
 
+pub proof fn line_through_meets(shape: Polygon, line: Line, points: [Point]) {
+  require every point in points { shape.holds(point) }
+  require any point in points { line.offset(point) == 0 }
+
+  claim shape.meets(line)
+
+  point = points.first_where(point => line.offset(point) == 0) else return
+  halving_line_meets(shape, line, [point])
+}
+
 proof fn some_corner_is_kept(shape: Polygon, line: Line) {
   require shape.reaches_left_of(line)
 

@@ -1,0 +1,134 @@
+// How rounded shares add up, and why sharing a share is as good as sharing the whole.
+
+part of crews
+
+proof fn shares_are_rounded(crews: Crews, total: Int) {
+  spec (workers, parts) = (crews.left + crews.right, total * crews.left)
+
+  require total >= 0
+
+  claim crews.least(total) * workers <= parts < (crews.least(total) + 1) * workers
+  claim (crews.most(total) - 1) * workers < parts <= crews.most(total) * workers
+}
+
+pub proof fn share_is_within(crews: Crews, total: Int) {
+  require total >= 0
+
+  claim 0 <= crews.least(total) <= crews.most(total) <= min(total, crews.least(total) + 1)
+  claim total == 0 or crews.most(total) > 0
+
+  shares_are_rounded(crews, total)
+}
+
+// One kind's share rounded down and the other's rounded up always make a fair total.
+pub proof fn shares_add_up(crews: Crews, a: Int, b: Int) {
+  require a >= 0, b >= 0
+
+  claim crews.least(a) + crews.least(b) <= crews.least(a + b)
+  claim crews.least(a + b) <= crews.least(a) + crews.most(b) <= crews.most(a + b)
+  claim crews.least(a + b) <= crews.most(a) + crews.least(b) <= crews.most(a + b)
+  claim crews.most(a + b) <= crews.most(a) + crews.most(b)
+  claim 0 <= crews.least(a) <= crews.most(a) <= min(a, crews.least(a) + 1)
+  claim 0 <= crews.least(b) <= crews.most(b) <= min(b, crews.least(b) + 1)
+
+  shares_are_rounded(crews, a)
+  shares_are_rounded(crews, b)
+  shares_are_rounded(crews, a + b)
+  share_is_within(crews, a)
+  share_is_within(crews, b)
+}
+
+pub proof fn equal_crews_halve(crews: Crews, total: Int) {
+  require total >= 0, crews.left == crews.right
+
+  claim crews.least(total) == total / 2 and crews.most(total) == (total + 1) / 2
+
+  shares_are_rounded(crews, total)
+}
+
+proof fn right_crew_gets_the_rest(crews: Crews, total: Int) {
+  require total >= 0
+
+  claim crews.swapped().least(total) == total - crews.most(total)
+  claim crews.swapped().most(total) == total - crews.least(total)
+
+  shares_are_rounded(crews, total)
+  shares_are_rounded(crews.swapped(), total)
+}
+
+pub proof fn sides_add_up(line: Line, red: [Point], blue: [Point]) {
+  claim line.count_left(red + blue) == line.count_left(red) + line.count_left(blue)
+  claim line.count_right(red + blue) == line.count_right(red) + line.count_right(blue)
+  claim line.count_left(red) + line.count_right(red) <= red.size
+  claim line.count_left(blue) + line.count_right(blue) <= blue.size
+}
+
+// A line that's fair to the crews the other way around is fair to them when it's turned around.
+pub proof fn reversing_swaps_crews(crews: Crews, line: Line, red: [Point], blue: [Point]) {
+  require crews.swapped().accept(line, red, blue)
+
+  claim crews.accept(line.reversed(), red, blue)
+
+  reversing_swaps_shares(crews, line, red)
+  reversing_swaps_shares(crews, line, blue)
+  reversing_swaps_shares(crews, line, red + blue)
+}
+
+proof fn reversing_swaps_shares(crews: Crews, line: Line, points: [Point]) {
+  require crews.swapped().can_share(line, points)
+
+  claim crews.can_share(line.reversed(), points)
+
+  right_crew_gets_the_rest(crews, points.size)
+  prove line.reversed().count_left(points) == line.count_right(points)
+  prove line.reversed().count_right(points) == line.count_left(points)
+}
+
+pub proof fn fair_counts_need_a_fair_line(crews: Crews, red: [Point], blue: [Point]) {
+  require every line: Line { not crews.accept(line, red, blue) }
+
+  claim every line: Line {
+    every red_count: Int {
+      every blue_count: Int { not crews.can_count(line, red, blue, red_count, blue_count) }
+    }
+  } by {
+    sides_add_up(line, red, blue)
+    prove not crews.accept(line, red, blue)
+  }
+}
+
+// The load is the total divided by the count, rounded up or down.
+pub spec fn is_even_share(load: Int, total: Int, count: Int) -> Bool {
+  (load - 1) * count < total < (load + 1) * count
+}
+
+// Rounding twice is no worse than rounding once, since a whole number of points for each worker
+// makes a whole number for each crew.
+pub proof fn even_shares_nest(crews: Crews, total: Int, part: Int, load: Int) {
+  spec workers = crews.left + crews.right
+
+  require total >= 0, crews.least(total) <= part <= crews.most(total)
+
+  claim if is_even_share(load, part, crews.left) { is_even_share(load, total, workers) }
+  claim if is_even_share(load, total - part, crews.right) { is_even_share(load, total, workers) }
+
+  shares_are_rounded(crews, total)
+  prove (part - 1) * workers < total * crews.left < (part + 1) * workers
+  if is_even_share(load, part, crews.left) {
+    share_of_share(load, part, total, crews.left, workers)
+  }
+
+  if is_even_share(load, total - part, crews.right) {
+    share_of_share(load, total - part, total, crews.right, workers)
+  }
+}
+
+proof fn share_of_share(load: Int, part: Int, total: Int, crew: Int, workers: Int) {
+  require crew > 0, workers > 0, is_even_share(load, part, crew)
+  require (part - 1) * workers < total * crew < (part + 1) * workers
+
+  claim is_even_share(load, total, workers)
+
+  prove (load - 1) * crew * workers <= (part - 1) * workers
+  prove (load + 1) * crew * workers >= (part + 1) * workers
+}
