@@ -1,10 +1,11 @@
 // This file is only here for its proof, which follows a point from the caller's lists to the
 // regions that come back. The package's users can't import it.
 
+import ./cutting/crews { Crews, shares_are_rounded }
 import ./cutting/search { reordering_keeps_line }
 import ./geometry/polygon { is_convex_boundary, is_within }
 import ./geometry/spot { Spot, spot_at, spot_offset }
-import ./halves { Line, Member, Point, Region, Tree, halves_to_one, halving_line, separates }
+import ./halves { Cut, Line, Member, Point, Region, Tree, halves_to_one, halving_line, separates }
 
 pub fn divide_points(red: [Point], blue: [Point], boundary: [Point], count: Int) -> List<Region> {
   // Any points inside a convex boundary can be divided among a power of two, however large their
@@ -89,6 +90,73 @@ proof fn leaves_are_apart(tree: Tree) {
     leaves_are_apart(left)
     leaves_are_apart(right)
   }
+}
+
+// The same for one cut, without the package's own terms for a share.
+pub fn cut_between(whole: Region, crews: Crews) -> Cut {
+  spec red = whole.red.map(member => member.point)
+  spec blue = whole.blue.map(member => member.point)
+
+  require crews.left + crews.right <= 1_048_576
+
+  // Neither crew is a whole point away from its exact share of any load.
+  claim if succeeds {
+    are_near_shares(crews, result.left.red.size, result.left.blue.size, red.size, blue.size)
+      and result.left.red.size + result.right.red.size == red.size
+      and result.left.blue.size + result.right.blue.size == blue.size
+  }
+
+  // The crews aren't turned away if some line, with some way of assigning its ties, would do.
+  claim every line: Line {
+    every left_red: Int {
+      every left_blue: Int {
+        if line.can_leave(red, left_red)
+            and line.can_leave(blue, left_blue)
+            and are_near_shares(crews, left_red, left_blue, red.size, blue.size) {
+          succeeds
+        }
+      }
+    }
+  }
+
+  proof rounding_is_nearness(crews, red.size)
+  proof rounding_is_nearness(crews, blue.size)
+  proof rounding_is_nearness(crews, red.size + blue.size)
+  prove every line: Line {
+    every left_red: Int {
+      every left_blue: Int {
+        crews.can_count(line, red, blue, left_red, left_blue)
+          == (line.can_leave(red, left_red)
+            and line.can_leave(blue, left_blue)
+            and are_near_shares(crews, left_red, left_blue, red.size, blue.size))
+      }
+    }
+  }
+
+  whole.cut_for(crews.left, crews.right)
+}
+
+spec fn are_near_shares(crews: Crews, red: Int, blue: Int, all_red: Int, all_blue: Int) -> Bool {
+  is_near_share(crews, red, all_red)
+    and is_near_share(crews, blue, all_blue)
+    and is_near_share(crews, red + blue, all_red + all_blue)
+}
+
+spec fn is_near_share(crews: Crews, load: Int, total: Int) -> Bool {
+  opaque
+
+  workers = crews.left + crews.right
+  (load - 1) * workers < total * crews.left < (load + 1) * workers
+}
+
+proof fn rounding_is_nearness(crews: Crews, total: Int) {
+  require total >= 0
+
+  claim every load: Int {
+    is_near_share(crews, load, total) == (crews.least(total) <= load <= crews.most(total))
+  }
+
+  shares_are_rounded(crews, total)
 }
 
 // A region has every spot that's on the way from one of its spots to another.

@@ -2,7 +2,7 @@
 
 part of crews
 
-proof fn shares_are_rounded(crews: Crews, total: Int) {
+pub proof fn shares_are_rounded(crews: Crews, total: Int) {
   spec (workers, parts) = (crews.left + crews.right, total * crews.left)
 
   require total >= 0
