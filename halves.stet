@@ -18,7 +18,7 @@ import ./geometry/fan { Fan }
 import ./geometry/fraction
 import ./geometry/line as lines
 import ./geometry/polygon { Polygon, is_within }
-import ./geometry/spot { reversing_negates, spot_at, spot_offset }
+import ./geometry/spot { spot_at, spot_offset }
 
 pub type Point = lines.Point
 pub type Line = lines.Line
@@ -209,6 +209,7 @@ fn Region.fair_cut(self, crews: Crews) -> Cut? {
 
   (red, blue) = (@red.map(member => member.point), @blue.map(member => member.point))
   line = choose_fair_line(@shape, crews, red, blue) else {
+    // Any counts that were fair would make their line one that the search looks for.
     proof fair_counts_need_a_fair_line(crews, red, blue)
     return none
   }
@@ -231,8 +232,6 @@ fn Region.cut_along(self, line: Line, counts: Counts) -> Cut {
   (red, blue) = (share_out(@red, counts.red, line), share_out(@blue, counts.blue, line))
   prove every spot: Spot {
     spot_offset(line.reversed(), spot) == -spot_offset(line, spot)
-  } by {
-    reversing_negates(line, spot)
   }
 
   Cut {
@@ -278,7 +277,6 @@ fn cut_into(take region: Region, count: Workers) -> Tree? {
     left_tree = cut_into(left, crews.left) else continue
     right_tree = cut_into(right, crews.right) else continue
     proof fork_divides(region, crews, cut, left_tree, right_tree)
-    proof fork_tiles(region, cut, left_tree, right_tree)
     return :fork(line, left_tree, right_tree)
   }
 

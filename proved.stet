@@ -1,7 +1,7 @@
 // This file is only here for its proof, which follows a point from the caller's lists to the
 // regions that come back. The package's users can't import it.
 
-import ./cutting/crews { Crews, shares_are_rounded }
+import ./cutting/crews { Crews }
 import ./cutting/search { reordering_keeps_line }
 import ./geometry/polygon { is_convex_boundary, is_within }
 import ./geometry/spot { Spot, spot_at, spot_offset }
@@ -122,16 +122,6 @@ pub fn cut_between(whole: Region, crews: Crews) -> Cut {
   proof rounding_is_nearness(crews, red.size)
   proof rounding_is_nearness(crews, blue.size)
   proof rounding_is_nearness(crews, red.size + blue.size)
-  prove every line: Line {
-    every left_red: Int {
-      every left_blue: Int {
-        crews.can_count(line, red, blue, left_red, left_blue)
-          == (line.can_leave(red, left_red)
-            and line.can_leave(blue, left_blue)
-            and are_near_shares(crews, left_red, left_blue, red.size, blue.size))
-      }
-    }
-  }
 
   whole.cut_for(crews.left, crews.right)
 }
@@ -155,8 +145,6 @@ proof fn rounding_is_nearness(crews: Crews, total: Int) {
   claim every load: Int {
     is_near_share(crews, load, total) == (crews.least(total) <= load <= crews.most(total))
   }
-
-  shares_are_rounded(crews, total)
 }
 
 // A region has every spot that's on the way from one of its spots to another.

@@ -5,7 +5,7 @@ import ../geometry/polygon {
   Bounds, Polygon, halving_line_meets, line_through_meets, own_edge_meets,
 }
 import ./axis { Axis, Span, line_at_halves }
-import ./crews { Crews, reversing_swaps_crews, share_is_within }
+import ./crews { Crews, reversing_swaps_crews }
 import ./search
 
 // Returns a line that halves both sets and meets the shape, which has to hold them. It prefers a
@@ -41,7 +41,6 @@ pub fn choose_fair_line(shape: Polygon, crews: Crews, red: [Point], blue: [Point
     none => every line: Line { not crews.accept(line, red, blue) }
   }
 
-  proof share_is_within(crews, 0)
   if red.is_empty() and blue.is_empty() { return choose_line(shape, red, blue) }
 
   bounds = shape.bounds()

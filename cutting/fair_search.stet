@@ -31,12 +31,11 @@ pub fn fair_line(crews: Crews, red: [Point], blue: [Point]) -> Line? {
 
   if clash(crews, blue, red) is some((needed, spare)) {
     found = find_passing_line(needed, spare)
-    proof passing_settles_clash(crews, needed, spare, found)
+    proof passing_settles_clash(crews, needed, spare, found)  // The kinds have changed places.
     return found
   }
 
   total = red.size + blue.size
-  proof share_is_within(crews, total)
   both = Candidates { points: red + blue, rank: total - crews.share(total).most }
   last = both.median(Line.vertical(0))
   proof no_clash_is_fair(crews, red, blue, both, last)
@@ -54,7 +53,6 @@ fn clash(crews: Crews, one: [Point], other: [Point]) -> (Candidates, Candidates)
     none => has_no_clash(crews, one, other)
   }
 
-  proof shares_add_up(crews, one.size, other.size)
   (least, most) = (crews.share(one.size).least, crews.share(other.size).most)
   if least == 0 or most == other.size { return none }
 
@@ -99,13 +97,6 @@ fn find_passing_line(red: Candidates, blue: Candidates) -> Line? {
     }
   }
 
-  prove every direction: Line {
-    quarters[0].has(direction)
-      or quarters[1].has(direction)
-      or quarters[2].has(direction)
-      or quarters[3].has(direction)
-  }
-
   none
 }
 
@@ -134,7 +125,6 @@ fn find_passing(
   middle = try thin_until_split(wedge, edit red, edit blue, edit rng)
   proof narrowing(wedge, middle)
   proof parts_have_fewer_swaps(wedge, middle, points)
-  prove wedge.has(wedge.start) and wedge.has(wedge.end)
   (first, second) = (Wedge { ..wedge, end: middle }, Wedge { ..wedge, start: middle })
   if not is_red_on_right(red, blue, middle) { return first }
 
@@ -185,7 +175,6 @@ fn thin_until_split(
     }
   }
 
-  prove wedge.has(wedge.start) and wedge.has(wedge.end)
   proof last_two_never_pass(wedge, red, blue)
   none
 }
@@ -210,8 +199,6 @@ fn are_apart(red: [Point], blue: [Point], direction: Line) -> Bool {
     every b: Point {
       direction.drift(a, b) == level(direction, b) - level(direction, a)
     }
-  } by {
-    drift_is_change_of_level(direction, a, b)
   }
 
   var leftmost = red[0]

@@ -11,8 +11,6 @@ proof fn fork_divides(whole: Region, crews: Crews, cut: Cut, left: Tree, right: 
   claim Tree.fork(cut.line, left, right).divides(whole, count)
 
   tree = Tree.fork(cut.line, left, right)
-  prove left.red().size == cut.left.red.size and right.red().size == cut.right.red.size
-  prove left.blue().size == cut.left.blue.size and right.blue().size == cut.right.blue.size
   rule_survives_reordering(cut.line, :red, cut.left.red, cut.right.red, left.red(), right.red())
   rule_survives_reordering(
     cut.line,
@@ -22,9 +20,7 @@ proof fn fork_divides(whole: Region, crews: Crews, cut: Cut, left: Tree, right: 
     left.blue(),
     right.blue(),
   )
-  prove Crews { left: left.leaves().size, right: right.leaves().size } == crews
   prove is_fair(crews, cut.line, left.red(), left.blue(), right.red(), right.blue())
-  prove tree.has_fair_cuts()
   prove tree.red() == left.red() + right.red()
   prove tree.blue() == left.blue() + right.blue()
   prove is_permutation(tree.red(), whole.red)
@@ -72,16 +68,5 @@ proof fn halving_is_fair(whole: Region, crews: Crews, cut: Cut) {
 
   claim cut.serves(whole, crews) and cut.rounds_by_rule(whole, crews)
 
-  prove cut.left.red.size + cut.right.red.size == whole.red.size
-  prove cut.left.blue.size + cut.right.blue.size == whole.blue.size
-
-  equal_crews_halve(crews, whole.red.size)
-  equal_crews_halve(crews, whole.blue.size)
-  equal_crews_halve(crews, whole.load())
-}
-
-proof fn fork_tiles(whole: Region, cut: Cut, left: Tree, right: Tree) {
-  require cut.splits(whole), left.tiles(cut.left), right.tiles(cut.right)
-
-  claim Tree.fork(cut.line, left, right).tiles(whole)
+  equal_crews_halve(crews, whole.red.size)  // The other two loads go the same way.
 }

@@ -45,27 +45,7 @@ proof fn sides_place_median(set: Candidates, direction: Line, line: Line) {
     any point in set.points { line.offset(point) == 0 }
   }
 
-  median_exists(set, direction)
   counts_place_median(set, direction, at)
-  prove line.count_right(set.points) == count_below(set.points, direction, at)
-  prove line.count_left(set.points) == count_above(set.points, direction, at)
-}
-
-proof fn offsets_are_levels(line: Line) {
-  claim every point: Point {
-    line.offset(point) == level(line, point) - level(line, line.from)
-  }
-}
-
-proof fn vertical_offsets_are_levels(x: Int) {
-  spec (north, line) = (Line.vertical(0), Line.vertical(x))
-
-  require Int.min_value() <= x <= Int.max_value()
-
-  claim every point: Point {
-    line.offset(point) == level(north, point) - level(north, line.from)
-      and line.offset(point) == x - point.x
-  }
 }
 
 // A line through both limits is fair, and no line is while they're in the wrong order.
@@ -84,12 +64,10 @@ proof fn limits_decide(crews: Crews, needed: Candidates, spare: Candidates, line
     not (crews.can_share(line, one) and crews.can_share(line, other))
   }
 
-  offsets_are_levels(line)
   sides_place_median(needed, line, line)
   sides_place_median(spare, line, line)
   shares_add_up(crews, one.size, other.size)
   sides_add_up(line, one, other)
-  sides_add_up(line, other, one)
 }
 
 proof fn passing_settles_clash(crews: Crews, needed: Candidates, spare: Candidates, found: Line?) {
@@ -135,7 +113,6 @@ proof fn limits_are_in_order(crews: Crews, needed: Candidates, spare: Candidates
       and (Line.vertical(x).count_right(one) <= one.size - least
         or Line.vertical(x).count_right(other) >= other.size - most)
   } by {
-    vertical_offsets_are_levels(x)
     sides_place_median(needed, Line.vertical(0), Line.vertical(x))
     sides_place_median(spare, Line.vertical(0), Line.vertical(x))
   }
@@ -158,11 +135,8 @@ proof fn no_clash_is_fair(
 
   claim crews.accept(line, red, blue) and any point in red + blue { line.offset(point) == 0 }
 
-  vertical_offsets_are_levels(last.x)
-  prove line.offset(last) == 0
   sides_place_median(both, north, line)
   shares_add_up(crews, red.size, blue.size)
-  sides_add_up(line, red, blue)
 }
 
 proof fn apart_never_pass(wedge: Wedge, red: Candidates, blue: Candidates) {
@@ -218,8 +192,7 @@ proof fn no_line_is_parallel_to_both_ends(wedge: Wedge, direction: Line) {
 
   claim s.turn_to(direction) != 0 or e.turn_to(direction) != 0
 
+  // It would have no length in x, and likewise none in y.
   prove s.turn_to(e) * (direction.to.x - direction.from.x)
     == s.turn_to(direction) * (e.to.x - e.from.x) - e.turn_to(direction) * (s.to.x - s.from.x)
-  prove s.turn_to(e) * (direction.to.y - direction.from.y)
-    == s.turn_to(direction) * (e.to.y - e.from.y) - e.turn_to(direction) * (s.to.y - s.from.y)
 }

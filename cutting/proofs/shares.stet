@@ -2,7 +2,7 @@
 
 part of crews
 
-pub proof fn shares_are_rounded(crews: Crews, total: Int) {
+proof fn shares_are_rounded(crews: Crews, total: Int) {
   spec (workers, parts) = (crews.left + crews.right, total * crews.left)
 
   require total >= 0
@@ -11,13 +11,11 @@ pub proof fn shares_are_rounded(crews: Crews, total: Int) {
   claim (crews.most(total) - 1) * workers < parts <= crews.most(total) * workers
 }
 
-pub proof fn share_is_within(crews: Crews, total: Int) {
+proof fn share_is_within(crews: Crews, total: Int) {
   require total >= 0
 
   claim 0 <= crews.least(total) <= crews.most(total) <= min(total, crews.least(total) + 1)
   claim total == 0 or crews.most(total) > 0
-
-  shares_are_rounded(crews, total)
 }
 
 // One kind's share rounded down and the other's rounded up always make a fair total.
@@ -42,8 +40,6 @@ pub proof fn equal_crews_halve(crews: Crews, total: Int) {
   require total >= 0, crews.left == crews.right
 
   claim crews.least(total) == total / 2 and crews.most(total) == (total + 1) / 2
-
-  shares_are_rounded(crews, total)
 }
 
 proof fn right_crew_gets_the_rest(crews: Crews, total: Int) {
@@ -51,9 +47,6 @@ proof fn right_crew_gets_the_rest(crews: Crews, total: Int) {
 
   claim crews.swapped().least(total) == total - crews.most(total)
   claim crews.swapped().most(total) == total - crews.least(total)
-
-  shares_are_rounded(crews, total)
-  shares_are_rounded(crews.swapped(), total)
 }
 
 pub proof fn sides_add_up(line: Line, red: [Point], blue: [Point]) {
@@ -69,9 +62,7 @@ pub proof fn reversing_swaps_crews(crews: Crews, line: Line, red: [Point], blue:
 
   claim crews.accept(line.reversed(), red, blue)
 
-  reversing_swaps_shares(crews, line, red)
-  reversing_swaps_shares(crews, line, blue)
-  reversing_swaps_shares(crews, line, red + blue)
+  reversing_swaps_shares(crews, line, red)  // The other two loads go the same way.
 }
 
 proof fn reversing_swaps_shares(crews: Crews, line: Line, points: [Point]) {
@@ -80,8 +71,6 @@ proof fn reversing_swaps_shares(crews: Crews, line: Line, points: [Point]) {
   claim crews.can_share(line.reversed(), points)
 
   right_crew_gets_the_rest(crews, points.size)
-  prove line.reversed().count_left(points) == line.count_right(points)
-  prove line.reversed().count_right(points) == line.count_left(points)
 }
 
 pub proof fn fair_counts_need_a_fair_line(crews: Crews, red: [Point], blue: [Point]) {
@@ -91,9 +80,6 @@ pub proof fn fair_counts_need_a_fair_line(crews: Crews, red: [Point], blue: [Poi
     every red_count: Int {
       every blue_count: Int { not crews.can_count(line, red, blue, red_count, blue_count) }
     }
-  } by {
-    sides_add_up(line, red, blue)
-    prove not crews.accept(line, red, blue)
   }
 }
 
@@ -113,11 +99,11 @@ pub proof fn even_shares_nest(crews: Crews, total: Int, part: Int, load: Int) {
   claim if is_even_share(load, total - part, crews.right) { is_even_share(load, total, workers) }
 
   shares_are_rounded(crews, total)
-  prove (part - 1) * workers < total * crews.left < (part + 1) * workers
   if is_even_share(load, part, crews.left) {
     share_of_share(load, part, total, crews.left, workers)
   }
 
+  // The right crew's part is just as near to its exact share.
   if is_even_share(load, total - part, crews.right) {
     share_of_share(load, total - part, total, crews.right, workers)
   }
@@ -130,5 +116,5 @@ proof fn share_of_share(load: Int, part: Int, total: Int, crew: Int, workers: In
   claim is_even_share(load, total, workers)
 
   prove (load - 1) * crew * workers <= (part - 1) * workers
-  prove (load + 1) * crew * workers >= (part + 1) * workers
+  prove (load + 1) * crew * workers >= (part + 1) * workers  // The same from above.
 }

@@ -199,5 +199,4 @@ proof fn last_two_are_medians(
 
   // The line's direction is in the wedge, so it goes through both sets' medians.
   prove wedge.has(line)
-  drift_is_change_of_level(line, from, to)
 }
