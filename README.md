@@ -2,6 +2,7 @@
 Divides space among workers when two kinds of load both have to come out even. Give it two sets of
 integer points, called red and blue, and a convex boundary. It finds a ham-sandwich cut, which is one
 straight line that halves both sets, and repeats that to make a tree of cuts and convex regions.
+Where the workers can't be halved, a cut shares the points between two crews of unequal sizes.
 
 Add it to your program with `stet add PATH/TO/THIS/FOLDER geometry/halves`.
 
@@ -35,8 +36,9 @@ For a picture of a larger town, run the demo: `stet run demo/main.stet > town.sv
 | Call | What it does |
 |-|-|
 | `Region.new(red, blue, boundary)` | Makes the whole region. The boundary's corners may go either way around. It fails with `BadBoundary` if that isn't convex or has no area, and with `Outside` if a point is beyond it. |
-| `region.cut()` | Makes one cut, and returns its `line`, and its `left` and `right` regions. |
-| `region.divide(count)` | Repeats the cut until there are `count` regions, and returns a `Tree`, which is a `:leaf(region)` or a `:fork(line, left, right)`. It fails with `BadRegionCount` unless `count` is a power of two. |
+| `region.cut()` | Makes one cut that halves both kinds, and returns its `line`, and its `left` and `right` regions. |
+| `region.cut_for(left_crew, right_crew)` | Makes one fair cut between two crews of these sizes, and returns the same. Equal crews get just what `cut` gives. It fails with `NoFairLine`, which has the sizes, if no straight line is fair. |
+| `region.divide(count)` | Cuts until there are `count` regions, and returns a `Tree`, which is a `:leaf(region)` or a `:fork(line, left, right)`. It fails with `NoEvenDivision`, which has the count, if it finds no even division. That never happens for a power of two. |
 | `tree.regions()` | Lists the leaves, with each cut's left side before its right. |
 | `region.red`, `region.blue` | The members. Each has its `point`, and its `index` in the list that you passed. |
 | `region.corners()` | The corners, counterclockwise. Their `x` and `y` are exact fractions, with `numerator`, `denominator` and `to_float()`. |
@@ -44,13 +46,32 @@ For a picture of a larger town, run the demo: `stet run demo/main.stet > town.sv
 | `halving_line(red, blue)` | Finds just a line that halves both sets, with no boundary. |
 | `line.side_of(point)` | Returns `:left`, `:on` or `:right`, looking from `line.from` to `line.to`, with y growing northward. |
 
-A coordinate can be any Int, and nothing is rounded. Either set may be empty.
+A coordinate can be any Int, and nothing is rounded. Either set may be empty. A count has to be from 1
+to 1,048,576, and so does each crew, and the two crews together. Any other fails with `BadRegionCount`.
 
-## Points on a cut
+## Fair cuts
+A cut is fair if the left side's count of red, of blue and of both together are each its exact share,
+rounded down or up, and no point is strictly on the wrong side. For crews of 2 and 3, that share is
+two fifths. Where several lines would do, a vertical or horizontal one through the region comes first.
+
+Where the line allows several roundings, **the left side gets as many red points as it fairly can, and
+then as few blue ones**. So when a cut halves, an odd red point goes left and an odd blue one right.
+
 The points on a cut are taken in order of x, then y, then index. They go left until that side has its
-share of their kind, and the rest go right. If a kind's count is odd, the extra red point goes left
-and the extra blue one goes right. So repeats of one point can belong to different regions, and it's
-the lists of members, not `contains`, that say whose a point on a border is.
+count of their kind, and the rest go right. So repeats of one point can belong to different regions,
+and it's the lists of members, not `contains`, that say whose a point on a border is.
+
+## When there's no even division
+`divide` tries the ways to split the workers into two crews, from the most even to the least, with the
+smaller crew on the left. For 12, that's 6 and 6, then 5 and 7, and so on. It takes the first split
+whose cut succeeds and whose two sides can both be divided in the same way.
+
+Straight cuts can't serve every team. Put three shops at (0, 0), and twelve homes around them at
+(±5, 0), (0, ±5), (±3, ±4) and (±4, ±3). To give one of three workers a shop, a line has to pass
+through (0, 0). That leaves at least 5 homes strictly on each side, and one worker's share is 4. So
+`cut_for(1, 2)` fails with `NoFairLine`, and `divide(3)` with `NoEvenDivision`, though `divide(6)`
+succeeds. Only one line is tried for each split, so `NoEvenDivision` means that none was found, and
+not that none exists.
 
 ## What to expect
 - Regions can be long and thin. If the two kinds lie apart, every region has to reach both.
@@ -58,6 +79,11 @@ the lists of members, not `contains`, that say whose a point on a border is.
   collinear, repeated or on the boundary, or when there are hardly any left to share.
 - `Region.new` and a cut take close to linear time in the points and the corners. Dividing a million
   points among 1,024 regions took about two seconds and 100 MB. `contains` tries every edge.
+- Among 768, 999 or 1,000 workers, a million scattered points take about as long. Refusing 100,000
+  points for 3 workers took from 0.1 to 3 seconds. A larger team has more splits to try, and each may
+  have its own below it, so its refusal can take far longer: a ring of 100,000 homes around 999
+  shops took about a minute to refuse for 999 workers.
+- Each region takes about 600 bytes, even if it's empty.
 
 ## What's proved
 All of this is proved for every input, with coordinates anywhere in Int's range. proved.stet follows
@@ -66,16 +92,22 @@ proofs take the claims of Stet's own libraries as given, such as the arithmetic 
 
 **The line**
 - `halving_line` always ends, never panics, and returns a line that leaves at most half of each set
-  strictly on either side. The line of every `cut`, and every line in a tree, does the same for the
-  members that it divides.
+  strictly on either side. The line of every `cut`, and every line in a tree that has equal crews on
+  its two sides, does the same for the members that it divides.
+- `cut_for` fails with `NoFairLine` only if no line through two points with Int coordinates is fair.
+  Any other fair line could be slid and turned into one of those, but that step isn't proved. Equal
+  crews always get exactly what `cut` returns.
 - `halving_line` returns the same line for the same points, in any order.
 - `side_of` is exact and never overflows.
 
 **The members**
-- After every cut, the two sides' counts differ by at most one for each kind, and no point is
-  strictly on the wrong side. The points on the line are assigned by the rule above.
-- `divide` makes as many regions as you ask for, and refuses just the counts that aren't powers of
-  two. No region has two more than another, of either kind or of both together.
+- Every cut is fair to its crews, in a tree too. Between equal crews, the two sides' counts differ by
+  at most one for each kind. The points on the line go left in the order above, and `cut` and
+  `cut_for` round by the rule above.
+- `divide` and `cut_for` fail with `BadRegionCount` for just the counts that are out of range.
+- Whenever `divide` returns, there are as many regions as you asked for, and no region has two more
+  than another, of either kind or of both together. It always returns for a power of two that's in
+  range, with equal crews at every cut.
 - Every point belongs to exactly one region, and that region `contains` it.
 
 **The shapes.** These cover every point with fractional coordinates too, so no sliver can escape them.
@@ -90,9 +122,9 @@ proofs take the claims of Stet's own libraries as given, such as the arithmetic 
   any that has corners on both sides of an edge, or on the left of one and the right of another.
 - Given a boundary that it accepts, it fails only if a point is outside, and names the first one, red
   before blue.
-- `Region.new`, `cut` and `divide` always end, and don't panic. That leaves out running out of
-  memory, and running out of stack in `cut` and `divide`. Each line in a tree has as many regions on
-  its left as on its right, so the tree is at most 62 levels deep.
+- `Region.new`, `cut`, `cut_for` and `divide` always end, and don't panic. That leaves out running out
+  of memory, and running out of stack in the last three. For a power of two, the tree is at most 20
+  levels deep.
 
 The library's `select_nth` isn't proved to find a median. So its answer is **checked on every call**,
 and a slower way that is proved would take over from a wrong one. The same goes for the binary search
@@ -104,10 +136,12 @@ at the ends of Int's range and on random sets:
   `to_float()` is the nearest float. Neither is proved never to panic.
 - A boundary that has no area, or goes around twice, is refused, and `BadBoundary` gives the right
   reason.
-- Which line is chosen when several would do, and that `divide` makes the same cuts as repeated calls
-  of `cut`.
+- Which line is chosen when several would do.
+- `divide` makes the same cuts as repeated calls of `cut` or `cut_for`, takes the first split that
+  works, and fails with `NoEvenDivision` only when none does.
 - Reordering the points, or listing the boundary another way, changes no region.
 
-Nothing is proved about time. test/large.stet measures it, and tests would run out of time if it grew
-quadratically on a boundary with many corners, or on points arranged against the search's pivots.
+Nothing is proved about time. The scripts in test/ and slow/ measure it, and tests would run out of
+time if it grew quadratically on a boundary with many corners, on a ring with one fair line or none,
+or on points arranged against the search's pivots.
 Those pivots come from a SHA-256 digest of the points, so that nobody can know them in advance.
