@@ -8,8 +8,8 @@ part proofs/tree
 
 import ./cutting/choice { choose_fair_line, choose_line }
 import ./cutting/crews {
-  Counts, Crews, Workers, equal_crews_halve, even_shares_nest, fair_counts_need_a_fair_line,
-  is_even_share, most_workers,
+  Counts, Crews, Workers, equal_crews_halve, fair_counts_need_a_fair_line, most_workers,
+  shares_are_rounded,
 }
 import ./cutting/members { enroll, is_in_order, is_roll_of, share_out, splits_ties_in_order }
 import ./cutting/search
@@ -306,6 +306,13 @@ spec fn first_outside(boundary: [Point], red: [Point], blue: [Point]) -> Outside
   }
 }
 
+// The sides' counts differ by at most one, and no member is strictly on the wrong side.
+pub spec fn is_fair(line: Line, left: [Member], right: [Member]) -> Bool {
+  -1 <= left.size - right.size <= 1
+    and (every member in left { line.offset(member.point) >= 0 })
+    and (every member in right { line.offset(member.point) <= 0 })
+}
+
 // No member is strictly on the wrong side, and those on the line went left in order.
 pub spec fn are_assigned(line: Line, left: [Member], right: [Member]) -> Bool {
   (every member in left { line.offset(member.point) >= 0 })
@@ -332,13 +339,13 @@ pub spec fn Tree.blue(self) -> [Member] { @leaves().flat_map(region => region.bl
 pub spec fn follows_rule(line: Line, kind: Kind, left: [Member], right: [Member]) -> Bool {
   count = left.size + right.size
   line.halves((left + right).map(member => member.point))
-    and are_assigned(line, left, right)
-    and -1 <= left.size - right.size <= 1
+    and is_fair(line, left, right)
+    and splits_ties_in_order(line, left, right)
     and left.size == if kind == :red { (count + 1) / 2 } else { count / 2 }
 }
 
 // The cut is fair to the crews, and if they're equal, it halves both kinds.
-spec fn is_fair(
+spec fn is_fair_to(
   crews: Crews,
   line: Line,
   left_red: [Member],
@@ -363,7 +370,7 @@ spec fn is_fair(
 spec fn Cut.serves(self, whole: Region, crews: Crews) -> Bool {
   is_permutation(@left.red + @right.red, whole.red)
     and is_permutation(@left.blue + @right.blue, whole.blue)
-    and is_fair(crews, @line, @left.red, @left.blue, @right.red, @right.blue)
+    and is_fair_to(crews, @line, @left.red, @left.blue, @right.red, @right.blue)
     and @splits(whole)
 }
 
@@ -387,7 +394,7 @@ pub spec fn Tree.has_fair_cuts(self) -> Bool {
   match self {
     :leaf(_) => true
     :fork(line, left, right) => 1 <= left.leaves().size <= right.leaves().size <= most_workers
-      and is_fair(
+      and is_fair_to(
         Crews { left: left.leaves().size, right: right.leaves().size },
         line,
         left.red(),
@@ -407,6 +414,11 @@ pub spec fn Tree.is_balanced(self) -> Bool {
     :fork(_, left, right) =>
       left.leaves().size == right.leaves().size and left.is_balanced() and right.is_balanced()
   }
+}
+
+// The load is the total divided by the count, rounded up or down.
+pub spec fn is_even_share(load: Int, total: Int, count: Int) -> Bool {
+  (load - 1) * count < total < (load + 1) * count
 }
 
 pub spec fn Tree.divides(self, whole: Region, count: Int) -> Bool {

@@ -20,7 +20,7 @@ proof fn fork_divides(whole: Region, crews: Crews, cut: Cut, left: Tree, right: 
     left.blue(),
     right.blue(),
   )
-  prove is_fair(crews, cut.line, left.red(), left.blue(), right.red(), right.blue())
+  prove is_fair_to(crews, cut.line, left.red(), left.blue(), right.red(), right.blue())
   prove tree.red() == left.red() + right.red()
   prove tree.blue() == left.blue() + right.blue()
   prove is_permutation(tree.red(), whole.red)
@@ -69,4 +69,35 @@ proof fn halving_is_fair(whole: Region, crews: Crews, cut: Cut) {
   claim cut.serves(whole, crews) and cut.rounds_by_rule(whole, crews)
 
   equal_crews_halve(crews, whole.red.size)  // The other two loads go the same way.
+}
+
+// Rounding twice is no worse than rounding once, since a whole number of points for each worker
+// makes a whole number for each crew.
+proof fn even_shares_nest(crews: Crews, total: Int, part: Int, load: Int) {
+  spec workers = crews.left + crews.right
+
+  require total >= 0, crews.least(total) <= part <= crews.most(total)
+
+  claim if is_even_share(load, part, crews.left) { is_even_share(load, total, workers) }
+  claim if is_even_share(load, total - part, crews.right) { is_even_share(load, total, workers) }
+
+  shares_are_rounded(crews, total)
+  if is_even_share(load, part, crews.left) {
+    share_of_share(load, part, total, crews.left, workers)
+  }
+
+  // The right crew's part is just as near to its exact share.
+  if is_even_share(load, total - part, crews.right) {
+    share_of_share(load, total - part, total, crews.right, workers)
+  }
+}
+
+proof fn share_of_share(load: Int, part: Int, total: Int, crew: Int, workers: Int) {
+  require crew > 0, workers > 0, is_even_share(load, part, crew)
+  require (part - 1) * workers < total * crew < (part + 1) * workers
+
+  claim is_even_share(load, total, workers)
+
+  prove (load - 1) * crew * workers <= (part - 1) * workers
+  prove (load + 1) * crew * workers >= (part + 1) * workers  // The same from above.
 }

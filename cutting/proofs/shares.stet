@@ -1,8 +1,8 @@
-// How rounded shares add up, and why sharing a share is as good as sharing the whole.
+// How rounded shares add up, and how they change when the crews change places.
 
 part of crews
 
-proof fn shares_are_rounded(crews: Crews, total: Int) {
+pub proof fn shares_are_rounded(crews: Crews, total: Int) {
   spec (workers, parts) = (crews.left + crews.right, total * crews.left)
 
   require total >= 0
@@ -81,40 +81,4 @@ pub proof fn fair_counts_need_a_fair_line(crews: Crews, red: [Point], blue: [Poi
       every blue_count: Int { not crews.can_count(line, red, blue, red_count, blue_count) }
     }
   }
-}
-
-// The load is the total divided by the count, rounded up or down.
-pub spec fn is_even_share(load: Int, total: Int, count: Int) -> Bool {
-  (load - 1) * count < total < (load + 1) * count
-}
-
-// Rounding twice is no worse than rounding once, since a whole number of points for each worker
-// makes a whole number for each crew.
-pub proof fn even_shares_nest(crews: Crews, total: Int, part: Int, load: Int) {
-  spec workers = crews.left + crews.right
-
-  require total >= 0, crews.least(total) <= part <= crews.most(total)
-
-  claim if is_even_share(load, part, crews.left) { is_even_share(load, total, workers) }
-  claim if is_even_share(load, total - part, crews.right) { is_even_share(load, total, workers) }
-
-  shares_are_rounded(crews, total)
-  if is_even_share(load, part, crews.left) {
-    share_of_share(load, part, total, crews.left, workers)
-  }
-
-  // The right crew's part is just as near to its exact share.
-  if is_even_share(load, total - part, crews.right) {
-    share_of_share(load, total - part, total, crews.right, workers)
-  }
-}
-
-proof fn share_of_share(load: Int, part: Int, total: Int, crew: Int, workers: Int) {
-  require crew > 0, workers > 0, is_even_share(load, part, crew)
-  require (part - 1) * workers < total * crew < (part + 1) * workers
-
-  claim is_even_share(load, total, workers)
-
-  prove (load - 1) * crew * workers <= (part - 1) * workers
-  prove (load + 1) * crew * workers >= (part + 1) * workers  // The same from above.
 }
