@@ -16,6 +16,8 @@ None.
 7. The regions are convex, and cover the boundary with no gap and no overlap.
 8. Any points inside a convex boundary can be halved, and so divided among any power of two up to
    1,048,576, however large their coordinates are.
+9. The region that's named for an address contains it.
+10. An address gets no region only if it's outside the boundary.
 
 ## Other rules that a user would notice
 - The same points always get the same cuts. Reordering the input changes only the indexes.
@@ -32,3 +34,6 @@ None.
 - A region lists its members in order of x, then y, then index. Its corners may start at any one.
 - A boundary may repeat a corner straight away, end where it began, or have corners along an edge.
 - If several points are outside the boundary, the failure names the first, and red before blue.
+- An address on a cut belongs to the cut's left side, from the top of the tree down. So a member
+  that's on a cut may be listed in one region while its address belongs to another.
+- A part of a tree answers for its own area, and counts its own regions from 0.
