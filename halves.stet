@@ -293,6 +293,27 @@ pub fn Tree.regions(self) -> List<Region> {
   }
 }
 
+// Returns the index in `regions()` of the region that any point belongs to, or none if it's beyond
+// the boundary. A point on a cut belongs to that cut's left side.
+pub fn Tree.find_region(self, point: Point) -> Int? {
+  match self {
+    :leaf(region) => if region.contains(point) { 0 } else { none }
+    :fork(line, left, right) => {
+      if line.side_of(point) != :right { return left.find_region(point) }
+
+      (try right.find_region(point)) + left.region_count()
+    }
+  }
+}
+
+// This is counted each time, since callers build and match forks, which have no place to keep it.
+fn Tree.region_count(self) -> Int {
+  match self {
+    :leaf(_) => 1
+    :fork(_, left, right) => left.region_count() + right.region_count()
+  }
+}
+
 // The rest of this file defines the terms that the claims use.
 
 spec fn first_outside(boundary: [Point], red: [Point], blue: [Point]) -> Outside? {

@@ -1,0 +1,136 @@
+// Saying which region an address belongs to.
+
+import halves { Line, NoEvenDivision, Point, Region, Tree }
+import random
+
+import ./crews { readme_town, ring_with_a_shop_off_center }
+import ./helpers { Cell, Layout, Step, at, boundary_around, box, on_grid, plain_side, wider_grid }
+import ./shapes { encloses }
+
+type Team = Int where 1 <= it <= 13
+
+// Follows the ticket's words, in big integers. It tests the town's border, and never a region's.
+fn plain_owner(town: Region, tree: Tree, address: Point) -> Int? {
+  if encloses(town.corners(), address) { plain_walk(tree, address) } else { none }
+}
+
+fn plain_walk(tree: Tree, address: Point) -> Int {
+  :fork(line, left, right) = tree else return 0
+  if plain_side(line, address) >= 0 { return plain_walk(left, address) }
+  left.regions().size + plain_walk(right, address)
+}
+
+fn check_addresses(town: Region, count: Int, addresses: [Point]) {
+  tree = town.divide(count) catch NoEvenDivision(_) { return }
+  regions = tree.regions()
+  for address in addresses {
+    owner = tree.find_region(address)
+    expect owner == plain_owner(town, tree, address)
+    expect owner == regions.find_where(region => region.contains(address))
+    if owner is some(index) { expect encloses(regions[index].corners(), address) }
+  }
+}
+
+fn are_in(tree: Tree, region: Int?, addresses: [Point]) -> Bool {
+  addresses.all(address => tree.find_region(address) == region)
+}
+
+fn cuts(tree: Tree) -> List<Line> {
+  :fork(line, left, right) = tree else return []
+  [line] + cuts(left) + cuts(right)
+}
+
+test "an address on a street's cut belongs to the west, and one on its border is inside" {
+  red = [at(1, 1), at(5, 1), at(9, 1)]
+  blue = [2, 3, 6, 7, 10, 11].map(x => at(x, 3))
+  tree = Region.new(red, blue, [at(0, 0), at(12, 0), at(12, 4), at(0, 4)]).divide(3)
+  expect cuts(tree) == [Line.vertical(4), Line.vertical(8)]
+  expect are_in(tree, 0, [at(1, 2), at(4, 2), at(0, 0)])
+  expect are_in(tree, 1, [at(5, 1), at(6, 2), at(8, 0)])
+  expect are_in(tree, 2, [at(11, 3), at(12, 4)])
+  expect are_in(tree, none, [at(13, 2), at(6, -1), at(4, 5)])
+}
+
+test "addresses in the README's town go left at each cut that they're on" {
+  tree = readme_town().divide(4)
+  expect are_in(tree, 0, [at(2, 9), at(3, 6), at(6, 6)])
+  expect are_in(tree, 1, [at(1, 3), at(4, 4)])
+  expect are_in(tree, 2, [at(8, 6), at(10, 6)])
+  expect are_in(tree, 3, [at(5, 1), at(10, 5)])
+  expect cuts(tree)[0].side_of(at(11, 11)) == :on and tree.find_region(at(11, 11)) is none
+}
+
+test "one worker gets every address in a triangle, and none beyond it" {
+  tree = Region.new([], [], [at(0, 0), at(10, 0), at(0, 10)]).divide(1)
+  expect are_in(tree, 0, [at(1, 1), at(5, 5)])
+  expect tree.find_region(at(6, 5)) is none
+}
+
+test "an address on a cut that faces south belongs to the east" {
+  tree = ring_with_a_shop_off_center().divide(5)
+  expect cuts(tree)[0] == Line.vertical(20).reversed()
+  expect are_in(tree, 0, [at(21, 0), at(20, 1)])
+  expect tree.find_region(at(19, 1)) == 2
+}
+
+test "addresses at the ends of Int's range aren't rounded" {
+  (least, greatest) = (Int.min_value(), Int.max_value())
+  tree = Region.new([], [], box(least, greatest)).divide(2)
+  expect cuts(tree) == [Line.vertical(-1)]
+  expect tree.find_region(at(-1, greatest)) == 0
+  expect tree.find_region(at(0, least)) == 1
+}
+
+test "repeats of a point are members of several regions, and their address has just one" {
+  tree = Region.new(List.filled(4, at(2, 2)), [], box(0, 4)).divide(4)
+  expect tree.regions().all(region => region.red.size == 1)
+  expect tree.find_region(at(2, 2)) == 0
+}
+
+test "a part of a tree answers for its own area, and counts from 0" {
+  :fork(_, _, right) = readme_town().divide(4) else panic("it's been cut")
+  expect are_in(right, 0, [at(8, 6), at(6, 6)])
+  expect right.find_region(at(5, 1)) == 1
+  expect right.find_region(at(2, 9)) is none
+}
+
+test "a tree that's built by hand may have the larger crew on its left" {
+  town = readme_town()
+  cut = town.cut_for(3, 1)
+  tree = Tree.fork(cut.line, cut.left.divide(3), :leaf(cut.right))
+  addresses = wider_grid().map(point => at(2 * point.x + 1, 2 * point.y + 1))
+  owners = addresses.map(address => tree.find_region(address))
+  expect owners == addresses.map(address => plain_owner(town, tree, address))
+  expect owners.has(3)
+}
+
+test "every address in and around a small boundary goes where the ticket says" (
+  red: [Cell],
+  blue: [Cell],
+  spare: [Cell],
+  start: Step,
+  is_clockwise: Bool,
+  count: Team,
+) {
+  boundary = boundary_around(on_grid(red + blue + spare), start, is_clockwise) else return
+  check_addresses(Region.new(on_grid(red), on_grid(blue), boundary), count, wider_grid())
+}
+
+test "addresses with any coordinates go where the ticket says" (
+  red: [Point],
+  blue: [Point],
+  spare: [Point],
+  addresses: [Point],
+  count: Team,
+) {
+  boundary = boundary_around(red + blue + spare, 0, false) else return
+  check_addresses(Region.new(red, blue, boundary), count, addresses + red + blue + spare)
+}
+
+test "every layout's members and neighbors go where the ticket says" {
+  var rng = random.new(1)
+  layout = each(Layout.all)
+  (red, blue) = (layout.points(40, edit rng), layout.points(25, edit rng))
+  town = Region.new(red, blue, box(Int.min_value(), Int.max_value()))
+  check_addresses(town, each(32, 37), red + blue + layout.points(40, edit rng))
+}
