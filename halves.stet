@@ -248,6 +248,7 @@ pub fn Region.divide(self, count: Int) -> Tree fails BadRegionCount | NoEvenDivi
   claim (fails BadRegionCount(_)) == (count < 1 or count > 1_048_576)
   claim if fails NoEvenDivision(named) { named.count == count and not halves_to_one(count) }
   claim if succeeds { result.divides(self, count) and result.tiles(self) }
+  claim if succeeds { result.splits_at_each_cut() }
   claim if succeeds and halves_to_one(count) { result.is_balanced() }
   claim terminates
   claim never panics except ["deep recursion"]
@@ -259,6 +260,7 @@ pub fn Region.divide(self, count: Int) -> Tree fails BadRegionCount | NoEvenDivi
 // works all the way down.
 fn cut_into(take region: Region, count: Workers) -> Tree? {
   claim if result is some(tree) { tree.divides(old region, count) and tree.tiles(old region) }
+  claim if result is some(tree) { tree.splits_at_each_cut() }
   claim if halves_to_one(count) { result is some(tree) and tree.is_balanced() }
   claim terminates
   decreases count
@@ -296,6 +298,16 @@ pub fn Tree.regions(self) -> List<Region> {
 // Returns the index in `regions()` of the region that any point belongs to, or none if it's beyond
 // the boundary. A point on a cut belongs to that cut's left side.
 pub fn Tree.find_region(self, point: Point) -> Int? {
+  claim if result is some(index) {
+    0 <= index < @leaves().size and @leaves()[index].contains(point) and @leads_to(point, index)
+  }
+
+  claim if @splits_at_each_cut() {
+    result == @leaves().find_where(region => region.contains(point))
+  }
+
+  claim terminates
+
   match self {
     :leaf(region) => if region.contains(point) { 0 } else { none }
     :fork(line, left, right) => {
@@ -308,6 +320,8 @@ pub fn Tree.find_region(self, point: Point) -> Int? {
 
 // This is counted each time, since callers build and match forks, which have no place to keep it.
 fn Tree.region_count(self) -> Int {
+  claim result == @leaves().size
+
   match self {
     :leaf(_) => 1
     :fork(_, left, right) => left.region_count() + right.region_count()
@@ -491,4 +505,30 @@ pub spec fn separates(line: Line, left: Region, right: Region) -> Bool {
 // The regions leave no gap in the whole, don't reach beyond it, and meet only along their cuts.
 pub spec fn Tree.tiles(self, whole: Region) -> Bool {
   (every spot: Spot { @covers(spot) == whole.covers(spot) }) and @keeps_to_sides()
+}
+
+// Each side of each line has all of their area that's on that side, or on the line, and no more.
+pub spec fn Tree.splits_at_each_cut(self) -> Bool {
+  match self {
+    :leaf(_) => true
+    :fork(line, left, right) => (every spot: Spot {
+      left.covers(spot) == (@covers(spot) and spot_offset(line, spot) >= 0)
+        and right.covers(spot) == (@covers(spot) and spot_offset(line, spot) <= 0)
+    })
+      and left.splits_at_each_cut()
+      and right.splits_at_each_cut()
+  }
+}
+
+// The region at this index is on the point's side of each line above it, or on the left of a line
+// that the point is on.
+pub spec fn Tree.leads_to(self, point: Point, index: Int) -> Bool {
+  match self {
+    :leaf(_) => index == 0
+    :fork(line, left, right) => if index < left.leaves().size {
+      line.offset(point) >= 0 and left.leads_to(point, index)
+    } else {
+      line.offset(point) < 0 and right.leads_to(point, index - left.leaves().size)
+    }
+  }
 }

@@ -92,7 +92,29 @@ proof fn leaves_are_apart(tree: Tree) {
   }
 }
 
-// The same for one cut, without the package's own terms for a share.
+// A dispatcher divides a town, and passes a call on to the worker whose region is named.
+pub fn dispatch(
+  red: [Point],
+  blue: [Point],
+  boundary: [Point],
+  count: Int,
+  address: Point,
+) -> Region? {
+  // No worker is sent to an address that's beyond their own region.
+  claim if succeeds and result is some(region) { region.contains(address) }
+
+  // No call from inside the town or from its border is dropped, and none from beyond it is taken.
+  claim if succeeds {
+    (result is not none) == is_within(boundary, spot_at(address))
+  }
+
+  claim terminates
+
+  tree = Region.new(red, blue, boundary).divide(count)
+  tree.regions()[try tree.find_region(address)]
+}
+
+// Follows the points through one cut, without the package's own terms for a share.
 pub fn cut_between(whole: Region, crews: Crews) -> Cut {
   spec red = whole.red.map(member => member.point)
   spec blue = whole.blue.map(member => member.point)
