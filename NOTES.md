@@ -34,6 +34,4 @@ None.
 - A region lists its members in order of x, then y, then index. Its corners may start at any one.
 - A boundary may repeat a corner straight away, end where it began, or have corners along an edge.
 - If several points are outside the boundary, the failure names the first, and red before blue.
-- An address on a cut belongs to the cut's left side, from the top of the tree down. So a member
-  that's on a cut may be listed in one region while its address belongs to another.
 - A part of a tree answers for its own area, and counts its own regions from 0.

@@ -22,6 +22,13 @@ fn main() {
     home_numbers = region.blue.map(member => member.index)
     Console.print("shops {shop_numbers}, homes {home_numbers} in {region.corners()}")
   }
+
+  for address in [at(5, 1), at(4, 4), at(11, 11)] {
+    match tree.find_region(address) {
+      some(index) => Console.print("{address} is in region {index}")
+      none => Console.print("{address} is out of town")
+    }
+  }
 }
 ```
 ```text
@@ -29,6 +36,9 @@ shops [1], homes [1, 4] in [(6, 6), (10, 10), (0, 10), (0, 6)]
 shops [0], homes [0, 2] in [(0, 0), (6, 6), (0, 6)]
 shops [2], homes [6, 7] in [(10, 27/5), (10, 10), (7/3, 7/3)]
 shops [3], homes [3, 5] in [(0, 0), (10, 0), (10, 27/5), (7/3, 7/3)]
+(5, 1) is in region 3
+(4, 4) is in region 1
+(11, 11) is out of town
 ```
 
 For a picture of a larger town, run the demo: `stet run demo/main.stet > town.svg`.
@@ -40,6 +50,7 @@ For a picture of a larger town, run the demo: `stet run demo/main.stet > town.sv
 | `region.cut_for(left_crew, right_crew)` | Makes one fair cut between two crews of these sizes, and returns the same. Equal crews get just what `cut` gives. It fails with `NoFairLine`, which has the sizes, if no straight line is fair. |
 | `region.divide(count)` | Cuts until there are `count` regions, and returns a `Tree`, which is a `:leaf(region)` or a `:fork(line, left, right)`. It fails with `NoEvenDivision`, which has the count, if it finds no even division. That never happens for a power of two. |
 | `tree.regions()` | Lists the leaves, with each cut's left side before its right. |
+| `tree.find_region(point)` | Says which region any point belongs to, as an index in `tree.regions()`, counting from 0. It's `none` if the point is beyond the boundary. |
 | `region.red`, `region.blue` | The members. Each has its `point`, and its `index` in the list that you passed. |
 | `region.corners()` | The corners, counterclockwise. Their `x` and `y` are exact fractions, with `numerator`, `denominator` and `to_float()`. |
 | `region.contains(point)` | Says whether any point is inside the region or on its border. |
@@ -59,7 +70,16 @@ then as few blue ones**. So when a cut halves, an odd red point goes left and an
 
 The points on a cut are taken in order of x, then y, then index. They go left until that side has its
 count of their kind, and the rest go right. So repeats of one point can belong to different regions,
-and it's the lists of members, not `contains`, that say whose a point on a border is.
+and it's the lists of members, not `contains`, that say whose a member on a border is.
+
+## Whose an address is
+`find_region` takes any point, whether or not it was among those that were divided, and changes
+nothing. The town's border is inside. **A point on a cut belongs to that cut's left side**, looking
+along its line, and that goes for each cut in turn from the top of the tree down. So the answer is the
+first region in the list that contains the point. Above, (4, 4) is on the cut between regions 1 and 2.
+
+It doesn't look at the members. One that's exactly on a cut may have been given to the right side to
+keep the loads even, and its address still belongs to the left.
 
 ## When there's no even division
 `divide` tries the ways to split the workers into two crews, from the most even to the least, with the
@@ -83,12 +103,16 @@ not that none exists.
   points for 3 workers took from 0.1 to 3 seconds. A larger team has more splits to try, and each may
   have its own below it, so its refusal can take far longer: a ring of 100,000 homes around 999
   shops took about a minute to refuse for 999 workers.
+- `find_region` counts the regions that come before its answer, and tries each edge of one region.
+  Among 1,000 regions, 100,000 addresses took about 0.1 seconds, and among 10,000 about 1.4. Among
+  1,048,576, each address took about 16 ms. In a region with 100,000 corners, each took 0.15 ms.
 - Each region takes about 600 bytes, even if it's empty.
 
 ## What's proved
 All of this is proved for every input, with coordinates anywhere in Int's range. proved.stet follows
-the caller's lists through `Region.new`, `divide` and `regions` to the regions that come back. The
-proofs take the claims of Stet's own libraries as given, such as the arithmetic of big integers.
+the caller's lists through `Region.new`, `divide`, `regions` and `find_region` to the regions that come
+back. The proofs take the claims of Stet's own libraries as given, such as the arithmetic of big
+integers.
 
 **The line**
 - `halving_line` always ends, never panics, and returns a line that leaves at most half of each set
@@ -116,6 +140,14 @@ proofs take the claims of Stet's own libraries as given, such as the arithmetic 
 - The regions are convex. Together they cover the boundary and nothing beyond it, and a straight line
   runs between any two, so they share no area.
 - `contains` is true of just the points in that shape, and never panics.
+
+**The addresses**
+- In any tree, the region that `find_region` names is in the list, and `contains` the point. At each
+  cut above it, it's on the point's side, or on the left if the point is on the line.
+- In a tree from `divide`, a point gets no region if and only if it's outside the boundary. Otherwise
+  it gets the first region that contains it.
+- `find_region` always ends. It isn't proved never to panic, since its count of the regions would
+  overflow in a tree that had 2^63 of them.
 
 **What's accepted**
 - `Region.new` accepts every boundary that goes once around a convex shape with some area. It refuses
