@@ -103,35 +103,39 @@ not that none exists.
   points for 3 workers took from 0.1 to 3 seconds. A larger team has more splits to try, and each may
   have its own below it, so its refusal can take far longer: a ring of 100,000 homes around 999
   shops took about a minute to refuse for 999 workers.
+- A division that succeeds can be that slow too, if its first splits fail. Three square grids of homes,
+  a million in all, each with 99 shops at its center, took six minutes for 297 workers, and a second
+  for 298.
 - `find_region` counts the regions that come before its answer, and tries each edge of one region.
   Among 1,000 regions, 100,000 addresses took about 0.1 seconds, and among 10,000 about 1.4. Among
   1,048,576, each address took about 16 ms. In a region with 100,000 corners, each took 0.15 ms.
 - Each region takes about 600 bytes, even if it's empty.
 
 ## What's proved
-All of this is proved for every input, with coordinates anywhere in Int's range. proved.stet follows
+These rules are proved for every input, with coordinates anywhere in Int's range. proved.stet follows
 the caller's lists through `Region.new`, `divide`, `regions` and `find_region` to the regions that come
 back. The proofs take the claims of Stet's own libraries as given, such as the arithmetic of big
-integers.
+integers. They don't cover time, or running out of memory or stack.
 
 **The line**
-- `halving_line` always ends, never panics, and returns a line that leaves at most half of each set
-  strictly on either side. The line of every `cut`, and every line in a tree that has equal crews on
-  its two sides, does the same for the members that it divides.
+- `halving_line` returns a line that leaves at most half of each set strictly on either side. So does
+  `cut`, and so does each cut that `divide` makes between equal crews.
 - `cut_for` fails with `NoFairLine` only if no line through two points with Int coordinates is fair.
   Any other fair line could be slid and turned into one of those, but that step isn't proved. Equal
   crews always get exactly what `cut` returns.
 - `halving_line` returns the same line for the same points, in any order.
-- `side_of` is exact and never overflows.
+- `side_of` is exact.
 
 **The members**
-- Every cut is fair to its crews, in a tree too. Between equal crews, the two sides' counts differ by
-  at most one for each kind. The points on the line go left in the order above, and `cut` and
-  `cut_for` round by the rule above.
+- Every cut that `cut`, `cut_for` or `divide` makes is fair to its crews. Between equal crews, the two
+  sides' counts differ by at most one for each kind.
+- The points on a cut go left in order of x, then y, then index. `cut` and `cut_for` give the left side
+  as many red points as their line fairly can, and then as few blue ones.
 - `divide` and `cut_for` fail with `BadRegionCount` for just the counts that are out of range.
 - Whenever `divide` returns, there are as many regions as you asked for, and no region has two more
-  than another, of either kind or of both together. It always returns for a power of two that's in
-  range, with equal crews at every cut.
+  than another, of either kind or of both together.
+- `divide` always succeeds for a power of two that's in range, with equal crews at every cut. That it
+  finds a division for any other count is only tested.
 - Every point belongs to exactly one region, and that region `contains` it.
 
 **The shapes.** These cover every point with fractional coordinates too, so no sliver can escape them.
@@ -139,28 +143,30 @@ integers.
 - Each part of a cut is all of the region that's on the line or on its side of it, and no more.
 - The regions are convex. Together they cover the boundary and nothing beyond it, and a straight line
   runs between any two, so they share no area.
-- `contains` is true of just the points in that shape, and never panics.
+- `contains` is true of just the points in a region or on its border.
 
 **The addresses**
 - In any tree, the region that `find_region` names is in the list, and `contains` the point. At each
   cut above it, it's on the point's side, or on the left if the point is on the line.
 - In a tree from `divide`, a point gets no region if and only if it's outside the boundary. Otherwise
-  it gets the first region that contains it.
-- `find_region` always ends. It isn't proved never to panic, since its count of the regions would
-  overflow in a tree that had 2^63 of them.
+  it gets the first region that contains it. For a member on a cut, that may not be the region that
+  lists it, so nothing makes the calls to members' addresses come out even.
 
 **What's accepted**
 - `Region.new` accepts every boundary that goes once around a convex shape with some area. It refuses
-  any that has corners on both sides of an edge, or on the left of one and the right of another.
+  any that has a dent or crosses itself.
 - Given a boundary that it accepts, it fails only if a point is outside, and names the first one, red
   before blue.
-- `Region.new`, `cut`, `cut_for` and `divide` always end, and don't panic. That leaves out running out
-  of memory, and running out of stack in the last three. For a power of two, the tree is at most 20
-  levels deep.
 
-The library's `select_nth` isn't proved to find a median. So its answer is **checked on every call**,
-and a slower way that is proved would take over from a wrong one. The same goes for the binary search
-that places a point in the boundary. Only the speed rests on them.
+**No hangs or panics**
+- `halving_line`, `Region.new`, `cut`, `cut_for`, `divide` and `find_region` always end.
+- `halving_line`, `Region.new`, `cut`, `cut_for`, `divide`, `side_of` and `contains` never panic. That
+  isn't proved of `find_region`, whose count would overflow in a tree with 2^63 regions.
+- For a power of two, the tree is at most 20 levels deep.
+
+Two quick steps aren't proved: finding a median, and placing a point in the boundary by binary search.
+Their answers are **checked on every call**, and if one were wrong, a slower way that is proved would
+take over. So only the speed rests on them.
 
 These are **only tested**, with exact arithmetic, on small grids full of ties, in slanted boundaries,
 at the ends of Int's range and on random sets:
@@ -173,7 +179,7 @@ at the ends of Int's range and on random sets:
   works, and fails with `NoEvenDivision` only when none does.
 - Reordering the points, or listing the boundary another way, changes no region.
 
-Nothing is proved about time. The scripts in test/ and slow/ measure it, and tests would run out of
-time if it grew quadratically on a boundary with many corners, on a ring with one fair line or none,
-or on points arranged against the search's pivots.
-Those pivots come from a SHA-256 digest of the points, so that nobody can know them in advance.
+The scripts in test/ and slow/ measure the speed. Tests would also run out of time if the work grew
+quadratically on a boundary with many corners, on a ring with one fair line or none, or on points
+arranged to defeat the search's random choices. Those choices come from a SHA-256 digest of the points,
+so that nobody can know them in advance.
