@@ -44,3 +44,54 @@ None of these breaks a stated rule, but each could hurt a user.
 README.md also says that `NoEvenDivision` may be given where an even division exists. No such town
 was found: of 60,000 small ones built around rings, none was refused as it stood and divided when
 turned a quarter turn, or the other way around.
+
+## 2027-01-09, at a897ae6
+**One bug was found, in speed.** No wrong answer or panic was seen.
+
+### Bug: one cut between unequal crews can take quadratic time when many points share an address
+**Input.** A town has a tower at its center, and twelve shops around its outskirts.
+- The boundary is the square from (-10000, -10000) to (10000, 10000).
+- Red is (0, ±5000), (±3000, ±4000), (±4000, ±3000), (6000, 8000) and (-6000, -8000).
+- Blue is every integer point other than (0, 0) with x and y from -r to r, and then (0, 0) repeated
+  half as many times as there are of those. So a third of the homes are in the tower.
+
+Call `divide(3)`. For the refusal, move the last two shops to (5000, 0) and (-5000, 0).
+
+**The right answer** is three regions, or the refusal, within seconds. README.md says that a cut takes
+close to linear time in the points, and that refusing 100,000 points for 3 workers took from 0.1 to 3
+seconds. The ticket at 0f9c054 asks that such a refusal take seconds, and SPEC.md allows repeated
+points. This isn't the slowness that the owner accepted for large teams, or item 1 above, since
+3 workers have just one split to try.
+
+**What it did.** Four times the points took at least 13 times as long.
+
+| r | Homes | In the tower | `divide(3)` | Its refusal | `divide(4)` |
+|-|-|-|-|-|-|
+| 64 | 24,960 | 8,320 | 1.2 s | 2.8 s | |
+| 128 | 99,072 | 33,024 | 16 s | **40 s** | 0.01 s |
+| 256 | 394,752 | 131,584 | **318 s** | | 0.04 s |
+| 408 | 1,001,232 | 333,744 | **stopped after 15 minutes** | | 0.13 s |
+
+- `cut_for(1, 2)` alone took 17 s at r = 128. With the colors swapped, the refusal took 42 s.
+- The homes needn't be on a grid. With 666,666 at random, with x and y from -1000 to 1000, and 333,333
+  at (0, 0), `divide(3)` took **102 s** to succeed, and 61 s to refuse.
+- It needs the repeats. At r = 408, with the tower's homes spread over a square about 578 wide,
+  `divide(3)` took 3.6 s.
+- It also needs the tower to have very nearly a third of the homes, so few towns will meet it. At
+  r = 128, with 100 more or fewer in it the refusal took 4 s, and with 1,000 it took under a second.
+  At r = 408, with 10,000 more or fewer, `divide(3)` took 3 to 5 s.
+
+### What else was tried
+All of it went through optimized programs that add the package, with up to four running at once on
+four cores. The last review checked the answers against a model, so this one looked mostly at time.
+- 14,285 towns of up to about 9,000 points, made of rings in a row, in a circle or inside each other,
+  among teams chosen to make `divide` go back. 751 were refused, and the slowest took 6 s.
+- A million points in orders that are hard for finding a median, such as a sawtooth, an organ pipe and
+  a zigzag. Each took under a second, among 999 workers and among 1,000.
+- `cut_for` on two rings of 500,001 points with nearly the same radius, for crews from 1 and 999 to
+  499 and 500. The slowest took 5 s.
+- A boundary of 100,001 corners, with no points, with points on every corner and with repeats on two,
+  among up to 100,000 workers. Each took under a second, and a refusal for 999 workers took 8 s.
+- A chain of 20,000 regions, built by hand from `cut_for(1, n)`, with `regions` and `find_region`, and
+  dividing one of a tree's regions again.
+- Each failure's message as a caller sees it, and `stet release` of the package and of a caller.
