@@ -134,3 +134,39 @@ test "every layout's members and neighbors go where the ticket says" {
   town = Region.new(red, blue, box(Int.min_value(), Int.max_value()))
   check_addresses(town, each(32, 37), red + blue + layout.points(40, edit rng))
 }
+
+test "a member on a cut in the README's town gets the region that lists it" {
+  tree = readme_town().divide(4)
+  expect are_in(tree, 1, [at(5, 6), at(1, 1)])
+  expect are_in(tree, 2, [at(9, 9), at(4, 3)])
+  expect are_in(tree, 3, [at(9, 5)])
+  expect are_in(tree, 0, [at(3, 6), at(6, 6), at(8, 8)])
+  expect are_in(tree, 1, [at(4, 4)])
+  expect are_in(tree, none, [at(11, 11)])
+}
+
+fn one_street(shops: [Int], homes: [Int]) -> Region {
+  Region.new(shops.map(y => at(5, y)), homes.map(y => at(5, y)), box(0, 10))
+}
+
+test "members on one street get their own workers, and a part of the tree goes by its own" {
+  tree = one_street([1, 2, 3, 4], [6, 7, 8, 9]).divide(4)
+  for index in 0..4 {
+    expect are_in(tree, index, [at(5, 1 + index), at(5, 6 + index)])
+  }
+
+  expect are_in(tree, 0, [at(5, 5)]) and are_in(tree, 3, [at(6, 5)])
+
+  :fork(_, _, right) = tree else panic("it's been cut")
+  expect are_in(right, 1, [at(5, 4)]) and are_in(right, 0, [at(5, 3), at(5, 2)])
+}
+
+test "an address that's listed in several regions gets the first, whichever kind is there" {
+  tree = one_street([1, 3, 3, 3], [6, 7, 8, 9]).divide(4)
+  expect tree.regions().map(region => region.red[0].point.y) == [1, 3, 3, 3]
+  expect are_in(tree, 1, [at(5, 3)]) and are_in(tree, 0, [at(5, 2)])
+
+  pair = one_street([1, 2], [2, 3]).divide(2)
+  expect pair.regions()[0].blue[0].point == at(5, 2)
+  expect are_in(pair, 0, [at(5, 2)]) and are_in(pair, 1, [at(5, 3)])
+}
