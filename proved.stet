@@ -103,6 +103,11 @@ pub fn dispatch(
   // No worker is sent to an address that's beyond their own region.
   claim if succeeds and result is some(region) { region.contains(address) }
 
+  // A member's call goes to a worker who has a member at that address.
+  claim if succeeds and (red + blue).has(address) {
+    result is some(region) and any member in region.red + region.blue { member.point == address }
+  }
+
   // No call from inside the town or from its border is dropped, and none from beyond it is taken.
   claim if succeeds {
     (result is not none) == is_within(boundary, spot_at(address))

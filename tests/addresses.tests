@@ -11,7 +11,15 @@ type Team = Int where 1 <= it <= 13
 
 // Follows the ticket's words, in big integers. It tests the town's border, and never a region's.
 fn plain_owner(town: Region, tree: Tree, address: Point) -> Int? {
+  if tree.regions().find_where(region => has_member(region, address)) is some(index) {
+    return index
+  }
+
   if encloses(town.corners(), address) { plain_walk(tree, address) } else { none }
+}
+
+fn has_member(region: Region, address: Point) -> Bool {
+  (region.red + region.blue).any(member => member.point == address)
 }
 
 fn plain_walk(tree: Tree, address: Point) -> Int {
@@ -26,7 +34,10 @@ fn check_addresses(town: Region, count: Int, addresses: [Point]) {
   for address in addresses {
     owner = tree.find_region(address)
     expect owner == plain_owner(town, tree, address)
-    expect owner == regions.find_where(region => region.contains(address))
+    if not has_member(town, address) {
+      expect owner == regions.find_where(region => region.contains(address))
+    }
+
     if owner is some(index) { expect encloses(regions[index].corners(), address) }
   }
 }
@@ -169,4 +180,35 @@ test "an address that's listed in several regions gets the first, whichever kind
   pair = one_street([1, 2], [2, 3]).divide(2)
   expect pair.regions()[0].blue[0].point == at(5, 2)
   expect are_in(pair, 0, [at(5, 2)]) and are_in(pair, 1, [at(5, 3)])
+}
+
+// Turns around the cuts that the bits pick, so that later points on a cut may be listed first.
+fn with_cuts_turned(tree: Tree, bits: u16) -> Tree {
+  :fork(line, left, right) = tree else return tree
+  (first, second) = (with_cuts_turned(left, bits / 2), with_cuts_turned(right, bits / 8))
+  if bits % 2 == 0 { return :fork(line, first, second) }
+  :fork(Line { from: line.to, to: line.from }, second, first)
+}
+
+fn parts(tree: Tree) -> List<Tree> {
+  :fork(_, left, right) = tree else return [tree]
+  [tree] + parts(left) + parts(right)
+}
+
+test "each part of a tree that's rebuilt by hand sends its own members to their first region" (
+  red: [Cell],
+  blue: [Cell],
+  count: Team,
+  bits: u16,
+) {
+  town = Region.new(on_grid(red), on_grid(blue), box(0, 4))
+  tree = town.divide(count) catch NoEvenDivision(_) { return }
+  for part in parts(with_cuts_turned(tree, bits)) {
+    regions = part.regions()
+    for address in wider_grid() {
+      first = regions.find_where(region => has_member(region, address))
+        else regions.find_where(region => region.contains(address))
+      expect part.find_region(address) == first
+    }
+  }
 }
