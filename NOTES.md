@@ -1,7 +1,9 @@
 # Notes
 
 ## Open questions about the spec
-None.
+- Does rule 11 have to hold in a tree that's built by hand with members on the wrong side of a fork's
+  line? It's taken not to, since a fork's trees are defined as its line's two sides. `find_region`
+  doesn't look for such members, as searching every region made it 6 to 15 times slower for everyone.
 
 ## Rules that must always hold
 1. A cut between equal crews leaves at most half of the red points, and at most half of the blue,
@@ -18,6 +20,7 @@ None.
    1,048,576, however large their coordinates are.
 9. The region that's named for an address contains it.
 10. An address gets no region only if it's outside the boundary.
+11. A member's address always gets a region that lists a member at that address.
 
 ## Other rules that a user would notice
 - The same points always get the same cuts. Reordering the input changes only the indexes.

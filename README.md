@@ -74,12 +74,19 @@ and it's the lists of members, not `contains`, that say whose a member on a bord
 
 ## Whose an address is
 `find_region` takes any point, whether or not it was among those that were divided, and changes
-nothing. The town's border is inside. **A point on a cut belongs to that cut's left side**, looking
-along its line, and that goes for each cut in turn from the top of the tree down. So the answer is the
-first region in the list that contains the point. Above, (4, 4) is on the cut between regions 1 and 2.
+nothing. The town's border is inside.
 
-It doesn't look at the members. One that's exactly on a cut may have been given to the right side to
-keep the loads even, and its address still belongs to the left.
+**A member's address belongs to the first region in the list that has a member there**, of either
+kind. Above, the home at (5, 6) is on the cut between regions 0 and 1, and its calls go to region 1,
+which lists it. Repeats of a point may be listed in several regions, and **their calls all go to the
+first**, so many members at one address can still make the calls uneven.
+
+**Any other point on a cut belongs to that cut's left side**, looking along its line, and that goes for
+each cut in turn from the top of the tree down. So the answer is the first region in the list that
+contains the point. Above, (4, 4) is on the cut between regions 1 and 2.
+
+A part of a tree goes by its own members alone. If you build a tree by hand, keep each fork's regions
+on their own sides of its line, as a cut does, since `find_region` doesn't look on the wrong side.
 
 ## When there's no even division
 `divide` tries the ways to split the workers into two crews, from the most even to the least, with the
@@ -146,11 +153,13 @@ integers. They don't cover time, or running out of memory or stack.
 - `contains` is true of just the points in a region or on its border.
 
 **The addresses**
-- In any tree, the region that `find_region` names is in the list, and `contains` the point. At each
-  cut above it, it's on the point's side, or on the left if the point is on the line.
-- In a tree from `divide`, a point gets no region if and only if it's outside the boundary. Otherwise
-  it gets the first region that contains it. For a member on a cut, that may not be the region that
-  lists it, so nothing makes the calls to members' addresses come out even.
+- In any tree, the region that `find_region` names is in the list, and `contains` the point. Either it
+  has a member there, or at each cut above it, it's on the point's side, or on the left if the point is
+  on the line.
+- A member's address gets the first region that lists a member there. That holds in a tree from
+  `divide`, in each part of one, and in any other that has no member on the wrong side of a line.
+- In a tree from `divide`, a point gets no region if and only if it's outside the boundary. An address
+  with no member gets the first region that contains it.
 
 **What's accepted**
 - `Region.new` accepts every boundary that goes once around a convex shape with some area. It refuses

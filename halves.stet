@@ -11,7 +11,9 @@ import ./cutting/crews {
   Counts, Crews, Workers, equal_crews_halve, fair_counts_need_a_fair_line, most_workers,
   shares_are_rounded,
 }
-import ./cutting/members { enroll, is_in_order, is_roll_of, share_out, splits_ties_in_order }
+import ./cutting/members {
+  enroll, has_member_at, is_in_order, is_roll_of, share_out, splits_ties_in_order,
+}
 import ./cutting/search
 import ./geometry/crossing
 import ./geometry/fan { Fan }
@@ -296,8 +298,52 @@ pub fn Tree.regions(self) -> List<Region> {
 }
 
 // Returns the index in `regions()` of the region that any point belongs to, or none if it's beyond
-// the boundary. A point on a cut belongs to that cut's left side.
+// the boundary. A member's address belongs to the first region that has a member there. Any other
+// point on a cut belongs to that cut's left side.
 pub fn Tree.find_region(self, point: Point) -> Int? {
+  claim if result is some(index) {
+    0 <= index < @leaves().size
+      and @leaves()[index].contains(point)
+      and (@leaves()[index].lists(point) or @leads_to(point, index))
+  }
+
+  claim if @keeps_members_to_sides() and @first_listing(point) is some(first) { result == first }
+  claim if @splits_at_each_cut() {
+    result == (@first_listing(point) else @leaves().find_where(region => region.contains(point)))
+  }
+
+  claim terminates
+
+  proof splitting_keeps_members_to_sides(self)
+  @find_member(point) else @follow_cuts(point)
+}
+
+// A member that's on a cut may be on either side of it, so both are searched.
+fn Tree.find_member(self, point: Point) -> Int? {
+  claim if result is some(index) {
+    0 <= index < @leaves().size and @leaves()[index].lists(point)
+  }
+
+  claim if @keeps_members_to_sides() { result == @first_listing(point) }
+  claim terminates
+
+  match self {
+    :leaf(region) => if has_member_at(region.red, point) or has_member_at(region.blue, point) {
+      0
+    } else {
+      none
+    }
+    :fork(line, left, right) => {
+      side = line.side_of(point)
+      if side != :right and left.find_member(point) is some(index) { return index }
+      if side == :left { return none }
+
+      (try right.find_member(point)) + left.region_count()
+    }
+  }
+}
+
+fn Tree.follow_cuts(self, point: Point) -> Int? {
   claim if result is some(index) {
     0 <= index < @leaves().size and @leaves()[index].contains(point) and @leads_to(point, index)
   }
@@ -311,9 +357,9 @@ pub fn Tree.find_region(self, point: Point) -> Int? {
   match self {
     :leaf(region) => if region.contains(point) { 0 } else { none }
     :fork(line, left, right) => {
-      if line.side_of(point) != :right { return left.find_region(point) }
+      if line.side_of(point) != :right { return left.follow_cuts(point) }
 
-      (try right.find_region(point)) + left.region_count()
+      (try right.follow_cuts(point)) + left.region_count()
     }
   }
 }
@@ -531,4 +577,25 @@ pub spec fn Tree.leads_to(self, point: Point, index: Int) -> Bool {
       line.offset(point) < 0 and right.leads_to(point, index - left.leaves().size)
     }
   }
+}
+
+pub spec fn Region.lists(self, point: Point) -> Bool {
+  any member in @red + @blue { member.point == point }
+}
+
+// No member is strictly on the wrong side of a line that's above it in the tree.
+pub spec fn Tree.keeps_members_to_sides(self) -> Bool {
+  match self {
+    :leaf(_) => true
+    :fork(line, left, right) => (every point: Point {
+      (left.first_listing(point) is none or line.offset(point) >= 0)
+        and (right.first_listing(point) is none or line.offset(point) <= 0)
+    })
+      and left.keeps_members_to_sides()
+      and right.keeps_members_to_sides()
+  }
+}
+
+pub spec fn Tree.first_listing(self, point: Point) -> Int? {
+  @leaves().find_where(region => region.lists(point))
 }

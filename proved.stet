@@ -116,7 +116,20 @@ pub fn dispatch(
   claim terminates
 
   tree = Region.new(red, blue, boundary).divide(count)
+  proof points_are_listed(red, tree.red(), address)
+  proof points_are_listed(blue, tree.blue(), address)
+  prove if (red + blue).has(address) { tree.first_listing(address) is not none }
   tree.regions()[try tree.find_region(address)]
+}
+
+proof fn points_are_listed(points: [Point], members: [Member], address: Point) {
+  require every index, point in points { members.count_of(Member { index, point }) == 1 }
+
+  claim if points.has(address) {
+    any member in members { member.point == address }
+  }
+
+  if points.find(address) is some(index) { prove members.has(Member { index, point: address }) }
 }
 
 // Follows the points through one cut, without the package's own terms for a share.

@@ -72,6 +72,20 @@ pub fn share_out(members: [Member], count: Size, line: Line) -> Shares {
   Shares { left, right }
 }
 
+pub fn has_member_at(members: [Member], point: Point) -> Bool {
+  proved require is_in_order(members)
+
+  claim result == any member in members { member.point == point }
+
+  // Every region along a street may be asked, but each has just a stretch of it.
+  last = members.last() else return false
+  if is_before(point, members[0].point) or is_before(last.point, point) { return false }
+
+  members[members.partition_point(member => is_before(member.point, point))].point == point
+}
+
+fn is_before(a: Point, b: Point) -> Bool { (a.x, a.y) < (b.x, b.y) }
+
 // Every point is among the members exactly once, under its own index, and nothing else is.
 pub spec fn is_roll_of(points: [Point], members: [Member]) -> Bool {
   members.size == points.size

@@ -101,3 +101,18 @@ proof fn share_of_share(load: Int, part: Int, total: Int, crew: Int, workers: In
   prove (load - 1) * crew * workers <= (part - 1) * workers
   prove (load + 1) * crew * workers >= (part + 1) * workers  // The same from above.
 }
+
+// A region contains its members, so they can't be beyond a line that it doesn't cross.
+proof fn splitting_keeps_members_to_sides(tree: Tree) {
+  claim if tree.splits_at_each_cut() { tree.keeps_members_to_sides() }
+
+  if tree is :fork(line, left, right) {
+    splitting_keeps_members_to_sides(left)
+    splitting_keeps_members_to_sides(right)
+    prove every point: Point {
+      (left.first_listing(point) is none or left.covers(spot_at(point)))
+        and (right.first_listing(point) is none or right.covers(spot_at(point)))
+        and spot_offset(line, spot_at(point)) == line.offset(point)
+    }
+  }
+}
