@@ -118,3 +118,9 @@ pub fn wide_ring() -> List<Point> {
 pub fn moved(points: [Point], east: Int) -> List<Point> {
   points.map(point => at(point.x + east, point.y))
 }
+
+// Returns every integer point that's within this reach of the origin in both x and y.
+pub fn grid(reach: Size) -> List<Point> {
+  side = 2 * reach + 1
+  List.filled_by(side * side, cell => at(cell % side - reach, cell / side - reach))
+}
