@@ -2,6 +2,7 @@
 // big integers, and call none of the package's geometry.
 
 import big { Integer }
+import math { tau }
 import random { Rng }
 
 import ../geometry/line { Line, Point }
@@ -124,3 +125,13 @@ pub fn grid(reach: Size) -> List<Point> {
   side = 2 * reach + 1
   List.filled_by(side * side, cell => at(cell % side - reach, cell / side - reach))
 }
+
+// Returns points that are spread evenly around the origin, to the nearest whole numbers.
+pub fn circle(count: Size, radius: Int) -> List<Point> {
+  List.filled_by(count, index => {
+    angle = tau * F64(index) / F64(count)
+    at(rounded(F64(radius) * angle.cos()), rounded(F64(radius) * angle.sin()))
+  })
+}
+
+fn rounded(number: F64) -> Int { number.round().to_int() else panic("the circles are small") }
