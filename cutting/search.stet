@@ -36,6 +36,15 @@ type Candidates { points: List<Point>, rank: Size } where rank < points.size
 // A point that changes sides comes with the direction in which it does so.
 type Placing = right | same | left | crosses(Line)
 
+// The candidates, sorted out by where they are from a pivot, and the median's place among them all.
+type Groups {
+  right: List<Point>,
+  repeats: List<Point>,
+  left: List<Point>,
+  crossing: List<Point>,
+  rank: Size,
+}
+
 // Returns a line that leaves at most half of each set strictly on either side.
 pub fn halving_line(red: [Point], blue: [Point]) -> Line {
   claim result.halves(red) and result.halves(blue)
@@ -211,37 +220,16 @@ fn Candidates.thin_out(edit self, wedge: Wedge, edit rng: Rng) -> Line? {
 
   spec before = self
   pivot = @points[rng.below(@points.size)]
-  var right = List<Point>(), left = List<Point>(), crossing = List<Point>(), same = 0
-  spec var repeats = List<Point>()
-  for at, point in @points {
-    invariant is_permutation(right + repeats + left + crossing, @points[..at])
-    invariant repeats.size == same and (same > 0 or not @points[..at].has(pivot))
-
-    // What's on one side of the pivot at both ends of the wedge stays there throughout it.
-    invariant every each in right + repeats { wedge.keeps_order(each, pivot) }
-    invariant every each in left + repeats { wedge.keeps_order(pivot, each) }
-    invariant every each in crossing { wedge.swaps(each, pivot) or wedge.swaps(pivot, each) }
-
-    match wedge.placing(point, pivot) {
-      :right => right.push(point)
-      :same => {
-        same += 1
-        spec repeats = repeats + [point]
-      }
-      :left => left.push(point)
-      :crosses(_) => crossing.push(point)
-    }
-  }
-
-  spec groups = Groups { right, repeats, left, crossing }
+  groups = @grouped(wedge, pivot)
+  Groups { right, repeats, left, crossing, .. } = groups
 
   // Throughout the wedge, the pivot and its repeats have ranks in this range, and each crossing
   // point that's on their right moves them up by one.
-  (first_rank, last_rank) = (right.size, right.size + same - 1)
+  (first_rank, last_rank) = (right.size, right.size + repeats.size - 1)
   if @rank < first_rank {
     self = Candidates { points: right + crossing, rank: @rank }
   } else if @rank > last_rank + crossing.size {
-    self = Candidates { points: left + crossing, rank: @rank - right.size - same }
+    self = Candidates { points: left + crossing, rank: @rank - right.size - repeats.size }
   } else if first_rank + crossing.size <= @rank <= last_rank {
     self = Candidates { points: [pivot], rank: 0 }
   }
@@ -255,9 +243,32 @@ fn Candidates.thin_out(edit self, wedge: Wedge, edit rng: Rng) -> Line? {
   }
 }
 
+fn Candidates.grouped(self, wedge: Wedge, pivot: Point) -> Groups {
+  claim result.divide(self) and result.are_placed(wedge, pivot)
+  claim result.repeats.size > 0 or not @points.has(pivot)
+  claim every each in result.crossing { wedge.swaps(each, pivot) or wedge.swaps(pivot, each) }
+
+  var right = List<Point>(), repeats = List<Point>(), left = List<Point>(), crossing = List<Point>()
+  for at, point in @points {
+    invariant is_permutation(right + repeats + left + crossing, @points[..at])
+    invariant repeats.size > 0 or not @points[..at].has(pivot)
+    invariant Groups { right, repeats, left, crossing, rank: @rank }.are_placed(wedge, pivot)
+    invariant every each in crossing { wedge.swaps(each, pivot) or wedge.swaps(pivot, each) }
+
+    match wedge.placing(point, pivot) {
+      :right => right.push(point)
+      :same => repeats.push(point)
+      :left => left.push(point)
+      :crosses(_) => crossing.push(point)
+    }
+  }
+
+  Groups { right, repeats, left, crossing, rank: @rank }
+}
+
 inline fn Wedge.placing(self, point: Point, pivot: Point) -> Placing {
-  claim if result is :right | :same { @keeps_order(point, pivot) }
-  claim if result is :left | :same { @keeps_order(pivot, point) }
+  claim (result is :right | :same) == @keeps_order(point, pivot)
+  claim (result is :left | :same) == @keeps_order(pivot, point)
   claim if result is :crosses(direction) {
     @swaps(direction.from, direction.to)
       and ((direction.from, direction.to) == (pivot, point)

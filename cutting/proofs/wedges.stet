@@ -40,12 +40,21 @@ proof fn order_holds_inside(wedge: Wedge, direction: Line, a: Point, b: Point) {
       + wedge.start.turn_to(direction) * wedge.end.drift(a, b)
 }
 
-// The candidates, as a pivot divides them.
-spec data Groups {
-  right: List<Point>,
-  repeats: List<Point>,
-  left: List<Point>,
-  crossing: List<Point>,
+spec fn Groups.divide(self, set: Candidates) -> Bool {
+  is_permutation(@right + @repeats + @left + @crossing, set.points) and @rank == set.rank
+}
+
+// What's on one side of the pivot at both ends of the wedge stays there throughout it.
+spec fn Groups.are_placed(self, wedge: Wedge, pivot: Point) -> Bool {
+  (every each in @right {
+    wedge.keeps_order(each, pivot) and not wedge.keeps_order(pivot, each)
+  })
+    and (every each in @repeats {
+      wedge.keeps_order(each, pivot) and wedge.keeps_order(pivot, each)
+    })
+    and (every each in @left {
+      wedge.keeps_order(pivot, each) and not wedge.keeps_order(each, pivot)
+    })
 }
 
 proof fn dropping_keeps_median(
@@ -58,9 +67,7 @@ proof fn dropping_keeps_median(
   spec (right, repeats, left, crossing) =
     (groups.right, groups.repeats, groups.left, groups.crossing)
 
-  require is_permutation(right + repeats + left + crossing, before.points)
-  require every each in right + repeats { wedge.keeps_order(each, pivot) }
-  require every each in left + repeats { wedge.keeps_order(pivot, each) }
+  require groups.divide(before), groups.are_placed(wedge, pivot)
   require after == before
     or (before.rank < right.size and after.points == right + crossing and after.rank == before.rank)
     or (after.rank >= crossing.size
