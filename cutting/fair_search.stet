@@ -10,8 +10,15 @@
 // so the search for a halving line can find it, given a wedge that they pass in. But no half turn
 // has to swap them, so finding that wedge may mean looking in every direction. The first kind is
 // called red there, whichever it is.
+//
+// Ruling a wedge out doesn't take the medians themselves, but only a point that stays between them.
+// So each pivot is compared with both kinds, and a wedge is only split while the points that cross
+// its pivots are enough to close the gap.
 
 part of search
+
+// A choice among the two sides of a pivot.
+type Sides { right: Bool, left: Bool }
 
 // Returns a fair line through one of the points.
 pub fn fair_line(crews: Crews, red: [Point], blue: [Point]) -> Line? {
@@ -145,7 +152,7 @@ fn thin_until_split(
 
   proved require is_right_of(red, blue, wedge.start) and is_right_of(red, blue, wedge.end)
 
-  claim red.stands_for(old red, wedge) and blue.stands_for(old blue, wedge)
+  claim wedge.has_same_passings(red, blue, old red, old blue)
   claim every point in red.points + blue.points { all_points.has(point) }
   claim match result {
     some(middle) => wedge.swaps(middle.from, middle.to)
@@ -154,59 +161,120 @@ fn thin_until_split(
     none => wedge.has_no_passing(red, blue)
   }
 
-  // Both parts of a split have to be searched, so it's put off until several rounds in a row have
-  // dropped very few. One such round is often just an unlucky pivot.
+  // The kinds take turns to give the pivot, since even a few points can settle the whole wedge.
+  var is_reds_turn = red.points.size <= blue.points.size
   var poor_rounds = 0
-  while red.points.size > 1 or blue.points.size > 1 {
-    invariant red.stands_for(old red, wedge) and blue.stands_for(old blue, wedge)
+  loop {
+    invariant wedge.has_same_passings(red, blue, old red, old blue)
     invariant every point in red.points + blue.points { all_points.has(point) }
     invariant 0 <= poor_rounds < 4
     decreases (red.points.size + blue.points.size, 4 - poor_rounds)
 
-    edit larger = if red.points.size >= blue.points.size { red } else { blue }
-    size = larger.points.size
-    middle = larger.thin_out(wedge, edit rng) else continue
-    poor_rounds = if size - larger.points.size > size / 8 { 0 } else { poor_rounds + 1 }
-    if poor_rounds == 4 {
-      if not wedge.keeps_apart(red.points, blue.points) { return middle }
-
-      proof apart_never_pass(wedge, red, blue)
+    size = red.points.size + blue.points.size
+    pivot = if is_reds_turn { red.draw(edit rng) } else { blue.draw(edit rng) }
+    is_reds_turn = not is_reds_turn
+    (reds, blues) = (red.grouped(wedge, pivot), blue.grouped(wedge, pivot))
+    if keeps_apart(reds, blues) {
+      proof apart_never_pass(red, blue, reds, blues)
       return none
     }
-  }
 
-  proof last_two_never_pass(wedge, red, blue)
-  none
-}
-
-// Throughout the wedge, every red point is strictly to the right of every blue one.
-fn Wedge.keeps_apart(self, red: [Point], blue: [Point]) -> Bool {
-  require red.size > 0
-
-  claim if result {
-    is_all_right_of(red, blue, @start) and is_all_right_of(red, blue, @end)
-  }
-
-  are_apart(red, blue, @start) and are_apart(red, blue, @end)
-}
-
-fn are_apart(red: [Point], blue: [Point], direction: Line) -> Bool {
-  require red.size > 0
-
-  claim if result { is_all_right_of(red, blue, direction) }
-
-  prove every a: Point {
-    every b: Point {
-      direction.drift(a, b) == level(direction, b) - level(direction, a)
+    crossing = if reds.crossing.size >= blues.crossing.size {
+      reds.draw_crossing(edit rng)
+    } else {
+      blues.draw_crossing(edit rng)
     }
+
+    dropped = drop_sides(edit red, edit blue, reds, blues)
+
+    // Both parts of a split have to be searched, so it's put off until several rounds in a row have
+    // dropped very few, or both sides have gone. One poor round is often just an unlucky pivot.
+    middle = crossing else continue
+    is_poor = size - red.points.size - blue.points.size <= size / 8
+    poor_rounds = if is_poor { poor_rounds + 1 } else { 0 }
+    if poor_rounds == 4 or (dropped.right and dropped.left) { return middle }
+  }
+}
+
+// The medians can't pass on a side of the pivot that one of them never goes to, so the candidates
+// of both kinds on that side are dropped.
+fn drop_sides(edit red: Candidates, edit blue: Candidates, reds: Groups, blues: Groups) -> Sides {
+  spec wedge = reds.wedge
+
+  proved require is_right_of(red, blue, wedge.start) and is_right_of(red, blue, wedge.end)
+  proved require reds.divide(red) and blues.divide(blue) and reds.share_pivot(blues)
+  proved require not keeps_apart(reds, blues)
+
+  claim wedge.has_same_passings(red, blue, old red, old blue)
+  claim every point in red.points + blue.points { (old red.points + old blue.points).has(point) }
+  claim red.points.size + blue.points.size <= old red.points.size + old blue.points.size
+  claim if reds.crossing.size + blues.crossing.size == 0
+      and reds.repeats.size + blues.repeats.size > 0 {
+    red.points.size + blue.points.size < old red.points.size + old blue.points.size
   }
 
-  var leftmost = red[0]
-  for at, point in red {
-    invariant every each in red[..at] { level(direction, each) <= level(direction, leftmost) }
-
-    if direction.side_of_step(leftmost, point) == :left { leftmost = point }
+  sides = Sides {
+    right: reds.is_never_right() or blues.is_never_right(),
+    left: reds.is_never_left() or blues.is_never_left(),
   }
 
-  blue.all(point => direction.side_of_step(leftmost, point) == :left)
+  spec (all_red, all_blue) = (red, blue)
+  proof groups_are_in_order(red, blue, reds, blues)
+  if sides.right or sides.left {
+    red.drop(reds, sides)
+    blue.drop(blues, sides)
+    proof retreat_keeps_passings(all_red, all_blue, red, blue, reds, blues, sides)
+  }
+
+  sides
+}
+
+// Inside the wedge, the pivot is always between the medians, and at most one is ever level with it.
+fn keeps_apart(reds: Groups, blues: Groups) -> Bool {
+  (reds.is_always_right() and blues.is_never_right())
+    or (reds.is_never_left() and blues.is_always_left())
+}
+
+// These say where the median is from the pivot, in the directions strictly inside the wedge. Any
+// number of the crossing points may be on the pivot's right.
+fn Groups.is_always_right(self) -> Bool { @rank < @right.size }
+
+fn Groups.is_never_left(self) -> Bool { @rank < @right.size + @repeats.size }
+
+fn Groups.is_never_right(self) -> Bool { @rank >= @right.size + @crossing.size }
+
+fn Groups.is_always_left(self) -> Bool { @rank >= @right.size + @crossing.size + @repeats.size }
+
+// Drops the points on these sides of the pivot. It also drops the repeats of the pivot that the
+// median can't reach, or both parts of every split would have to carry them all.
+fn Candidates.drop(edit self, groups: Groups, sides: Sides) {
+  proved require groups.divide(self) and groups.can_drop(sides)
+
+  claim @retreats_from(old self, groups, sides)
+  claim every point in @points { (old @points).has(point) }
+  claim @points.size <= old @points.size
+  claim if groups.repeats.size > 0 and (groups.is_always_right() or groups.is_always_left()) {
+    @points.size < old @points.size
+  }
+
+  spec before = self
+  if groups.is_never_right() and groups.is_never_left() {
+    self = Candidates { points: [groups.repeats[0]], rank: 0 }
+    proof dropping_keeps_median(before, self, groups)
+    return
+  }
+
+  // Among the repeats, the median's place is its rank less the points on their right, which include
+  // anything from all to none of the crossing ones.
+  Groups { right, repeats, left, crossing, .. } = groups
+  first = (@rank - right.size - crossing.size).clamp(0, repeats.size)
+  end = (@rank - right.size + 1).clamp(0, repeats.size)
+  kept_right = if sides.right { right[..0] } else { right[..] }
+  kept_left = if sides.left { left[..0] } else { left[..] }
+  self = Candidates {
+    points: crossing + kept_right + repeats[first..end] + kept_left,
+    rank: @rank - first - (right.size - kept_right.size),
+  }
+
+  proof dropping_only_retreats(before, self, groups, sides)
 }

@@ -13,7 +13,7 @@
 // The terms that the claims use, and the reasons that they hold, are in proofs/.
 
 part fair_search
-part proofs/medians, proofs/wedges, proofs/progress, proofs/order, proofs/clashes
+part proofs/medians, proofs/wedges, proofs/progress, proofs/order, proofs/clashes, proofs/passings
 
 import random { Rng }
 import sha256 { Sha256 }
@@ -38,12 +38,15 @@ type Placing = right | same | left | crosses(Line)
 
 // The candidates, sorted out by where they are from a pivot, and the median's place among them all.
 type Groups {
+  wedge: Wedge,
+  pivot: Point,
   right: List<Point>,
   repeats: List<Point>,
   left: List<Point>,
   crossing: List<Point>,
   rank: Size,
 }
+  claim @wedge.sorts_out(@pivot, @right, @repeats, @left, @crossing)
 
 // Returns a line that leaves at most half of each set strictly on either side.
 pub fn halving_line(red: [Point], blue: [Point]) -> Line {
@@ -219,7 +222,7 @@ fn Candidates.thin_out(edit self, wedge: Wedge, edit rng: Rng) -> Line? {
   }
 
   spec before = self
-  pivot = @points[rng.below(@points.size)]
+  pivot = @draw(edit rng)
   groups = @grouped(wedge, pivot)
   Groups { right, repeats, left, crossing, .. } = groups
 
@@ -234,9 +237,22 @@ fn Candidates.thin_out(edit self, wedge: Wedge, edit rng: Rng) -> Line? {
     self = Candidates { points: [pivot], rank: 0 }
   }
 
-  proof dropping_keeps_median(before, self, wedge, pivot, groups)
+  proof dropping_keeps_median(before, self, groups)
+  groups.draw_crossing(edit rng)
+}
 
-  if wedge.placing(try rng.choice(crossing), pivot) is :crosses(direction) {
+fn Candidates.draw(self, edit rng: Rng) -> Point { @points[rng.below(@points.size)] }
+
+// Returns the direction in which a random one of the crossing points passes the pivot.
+fn Groups.draw_crossing(self, edit rng: Rng) -> Line? {
+  claim match result {
+    some(direction) => @wedge.swaps(direction.from, direction.to)
+      and (@crossing + [@pivot]).has(direction.from)
+      and (@crossing + [@pivot]).has(direction.to)
+    none => @crossing.is_empty()
+  }
+
+  if @wedge.placing(try rng.choice(@crossing), @pivot) is :crosses(direction) {
     direction
   } else {
     none
@@ -244,16 +260,14 @@ fn Candidates.thin_out(edit self, wedge: Wedge, edit rng: Rng) -> Line? {
 }
 
 fn Candidates.grouped(self, wedge: Wedge, pivot: Point) -> Groups {
-  claim result.divide(self) and result.are_placed(wedge, pivot)
+  claim result.divide(self) and result.wedge == wedge and result.pivot == pivot
   claim result.repeats.size > 0 or not @points.has(pivot)
-  claim every each in result.crossing { wedge.swaps(each, pivot) or wedge.swaps(pivot, each) }
 
   var right = List<Point>(), repeats = List<Point>(), left = List<Point>(), crossing = List<Point>()
   for at, point in @points {
     invariant is_permutation(right + repeats + left + crossing, @points[..at])
     invariant repeats.size > 0 or not @points[..at].has(pivot)
-    invariant Groups { right, repeats, left, crossing, rank: @rank }.are_placed(wedge, pivot)
-    invariant every each in crossing { wedge.swaps(each, pivot) or wedge.swaps(pivot, each) }
+    invariant wedge.sorts_out(pivot, right, repeats, left, crossing)
 
     match wedge.placing(point, pivot) {
       :right => right.push(point)
@@ -263,7 +277,7 @@ fn Candidates.grouped(self, wedge: Wedge, pivot: Point) -> Groups {
     }
   }
 
-  Groups { right, repeats, left, crossing, rank: @rank }
+  Groups { wedge, pivot, right, repeats, left, crossing, rank: @rank }
 }
 
 inline fn Wedge.placing(self, point: Point, pivot: Point) -> Placing {

@@ -27,12 +27,6 @@ spec fn Wedge.has_no_passing(self, red: Candidates, blue: Candidates) -> Bool {
   }
 }
 
-spec fn is_all_right_of(red: [Point], blue: [Point], direction: Line) -> Bool {
-  every a in red {
-    every b in blue { level(direction, a) < level(direction, b) }
-  }
-}
-
 // The counts on the two sides of a line say where the median is, for a line in this direction.
 proof fn sides_place_median(set: Candidates, direction: Line, line: Line) {
   spec (median, at) = (set.median_level(direction), level(direction, line.from))
@@ -137,62 +131,4 @@ proof fn no_clash_is_fair(
 
   sides_place_median(both, north, line)
   shares_add_up(crews, red.size, blue.size)
-}
-
-proof fn apart_never_pass(wedge: Wedge, red: Candidates, blue: Candidates) {
-  require is_all_right_of(red.points, blue.points, wedge.start)
-  require is_all_right_of(red.points, blue.points, wedge.end)
-
-  claim wedge.has_no_passing(red, blue)
-
-  prove every direction: Line {
-    if wedge.has(direction) { is_right_of(red, blue, direction) }
-  } by {
-    prove every a in red.points {
-      every b in blue.points { level(direction, a) < level(direction, b) }
-    } by {
-      gap_holds_inside(wedge, direction, a, b)
-    }
-
-    median_exists(red, direction)
-    median_exists(blue, direction)
-  }
-}
-
-proof fn last_two_never_pass(wedge: Wedge, red: Candidates, blue: Candidates) {
-  require red.points.size == 1, blue.points.size == 1
-  require is_right_of(red, blue, wedge.start), is_right_of(red, blue, wedge.end)
-
-  claim wedge.has_no_passing(red, blue)
-
-  median_exists(red, wedge.start)
-  median_exists(blue, wedge.start)
-  median_exists(red, wedge.end)
-  median_exists(blue, wedge.end)
-  apart_never_pass(wedge, red, blue)
-}
-
-proof fn gap_holds_inside(wedge: Wedge, direction: Line, a: Point, b: Point) {
-  require wedge.has(direction)
-  require level(wedge.start, a) < level(wedge.start, b), level(wedge.end, a) < level(wedge.end, b)
-
-  claim level(direction, a) < level(direction, b)
-
-  drift_is_change_of_level(wedge.start, a, b)
-  drift_is_change_of_level(wedge.end, a, b)
-  drift_is_change_of_level(direction, a, b)
-  no_line_is_parallel_to_both_ends(wedge, direction)
-  prove wedge.start.turn_to(wedge.end) * direction.drift(a, b)
-    == -wedge.end.turn_to(direction) * wedge.start.drift(a, b)
-      + wedge.start.turn_to(direction) * wedge.end.drift(a, b)
-}
-
-proof fn no_line_is_parallel_to_both_ends(wedge: Wedge, direction: Line) {
-  spec (s, e) = (wedge.start, wedge.end)
-
-  claim s.turn_to(direction) != 0 or e.turn_to(direction) != 0
-
-  // It would have no length in x, and likewise none in y.
-  prove s.turn_to(e) * (direction.to.x - direction.from.x)
-    == s.turn_to(direction) * (e.to.x - e.from.x) - e.turn_to(direction) * (s.to.x - s.from.x)
 }

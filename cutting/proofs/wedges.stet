@@ -45,36 +45,33 @@ spec fn Groups.divide(self, set: Candidates) -> Bool {
 }
 
 // What's on one side of the pivot at both ends of the wedge stays there throughout it.
-spec fn Groups.are_placed(self, wedge: Wedge, pivot: Point) -> Bool {
-  (every each in @right {
-    wedge.keeps_order(each, pivot) and not wedge.keeps_order(pivot, each)
-  })
-    and (every each in @repeats {
-      wedge.keeps_order(each, pivot) and wedge.keeps_order(pivot, each)
-    })
-    and (every each in @left {
-      wedge.keeps_order(pivot, each) and not wedge.keeps_order(each, pivot)
-    })
+spec fn Wedge.sorts_out(
+  self,
+  pivot: Point,
+  right: [Point],
+  repeats: [Point],
+  left: [Point],
+  crossing: [Point],
+) -> Bool {
+  (every each in right { @keeps_order(each, pivot) and not @keeps_order(pivot, each) })
+    and (every each in repeats { @keeps_order(each, pivot) and @keeps_order(pivot, each) })
+    and (every each in left { @keeps_order(pivot, each) and not @keeps_order(each, pivot) })
+    and (every each in crossing { @swaps(each, pivot) or @swaps(pivot, each) })
 }
 
-proof fn dropping_keeps_median(
-  before: Candidates,
-  after: Candidates,
-  wedge: Wedge,
-  pivot: Point,
-  groups: Groups,
-) {
+proof fn dropping_keeps_median(before: Candidates, after: Candidates, groups: Groups) {
+  spec (wedge, pivot) = (groups.wedge, groups.pivot)
   spec (right, repeats, left, crossing) =
     (groups.right, groups.repeats, groups.left, groups.crossing)
 
-  require groups.divide(before), groups.are_placed(wedge, pivot)
+  require groups.divide(before)
   require after == before
     or (before.rank < right.size and after.points == right + crossing and after.rank == before.rank)
     or (after.rank >= crossing.size
       and after.points == left + crossing
       and after.rank == before.rank - right.size - repeats.size)
     or (right.size + crossing.size <= before.rank < right.size + repeats.size
-      and after.points == [pivot])
+      and (after.points == [pivot] or after.points == [repeats[0]]))
 
   claim after.stands_for(before, wedge)
 
