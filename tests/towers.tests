@@ -77,3 +77,16 @@ test "large towns with towers are cut or refused in good time" {
   cut = town.cut_for(left, right) catch NoFairLine(_) { return }
   expect is_fair(cut.line, points_of(town.red), points_of(town.blue), left, right)
 }
+
+// Both kinds have a tower at the center. Only a line through it gives the left crew its shops, and
+// that always gives it a few homes too many, so each direction has to be ruled out almost by
+// itself.
+test "towers that are nearly fair in every direction are refused in good time" {
+  (houses, shortfall) = (30_000, each(6, 20))
+  shops = circle(houses, 1_000_000) + List.filled(houses / 2, at(0, 0))
+  homes = circle(houses + shortfall, 1_000_000_000) + List.filled(houses / 2 - shortfall, at(0, 0))
+  (red, blue) = each((shops, homes), (homes, shops))
+  expect Region.new(red, blue, box(-1_000_000_000, 1_000_000_000)).cut_for(1, 2) fails NoFairLine {
+    ..,
+  }
+}
