@@ -28,7 +28,7 @@ fn plain_division(region: Region, count: Int) -> Tree? {
   none
 }
 
-fn describe(tree: Tree) -> Text {
+pub fn describe(tree: Tree) -> Text {
   match tree {
     :leaf(region) => "{region.red} {region.blue} {region.corners()}"
     :fork(line, left, right) => "{line} ({describe(left)}) ({describe(right)})"
