@@ -269,12 +269,22 @@ fn cut_into(take region: Region, count: Workers) -> Tree? {
 
   if count == 1 { return :leaf(region) }
 
+  var next = count / 2
   for smaller in reverse 1..count / 2 + 1 {
     // A power of two never gets past its first split.
-    invariant not halves_to_one(count) or smaller == count / 2 + 1
+    invariant not halves_to_one(count) or (smaller == count / 2 + 1 and next == count / 2)
 
-    crews = Crews { left: smaller, right: count - smaller }
-    Cut { line, left, right } = region.fair_cut(crews) else continue
+    // Only splits that have no fair line are skipped.
+    invariant region.has_no_fair_line(count, next + 1, smaller - 1)
+
+    if smaller > next { continue }
+
+    crews = split(count, smaller)
+    Cut { line, left, right } = region.fair_cut(crews) else {
+      next = region.next_to_try(count, smaller)
+      continue
+    }
+
     spec cut = Cut { line, left, right }
 
     // allow(deep-input): a crew is only small once every more even split has been tried and failed.
@@ -285,6 +295,43 @@ fn cut_into(take region: Region, count: Workers) -> Tree? {
   }
 
   none
+}
+
+fn split(count: Workers, left_crew: Workers) -> Crews {
+  require left_crew < count
+
+  Crews { left: left_crew, right: count - left_crew }
+}
+
+// Returns the next size for the left crew after one that had no fair line, or 0 if there's none.
+// Such sizes tend to come in long runs, so it rules out twice as many at a time while it can.
+fn Region.next_to_try(self, count: Workers, refused: Workers) -> Int {
+  require refused < count
+
+  claim 0 <= result < refused and @has_no_fair_line(count, result + 1, refused - 1)
+
+  (red, blue) = (@red.map(member => member.point), @blue.map(member => member.point))
+  var next = refused - 1, run = 2
+  while next >= 2 {
+    invariant 0 <= next < refused and 2 <= run <= 2 * (refused - next)
+    invariant @has_no_fair_line(count, next + 1, refused - 1)
+    decreases next
+
+    last = max(next - run + 1, 1)
+    if not search.rules_out(split(count, last), split(count, next), red, blue) { break }
+
+    prove every crews: Crews {
+      if crews.are_between(split(count, last), split(count, next)) { not @has_fair_line(crews) }
+    } by {
+      if crews.are_between(split(count, last), split(count, next)) {
+        fair_counts_need_a_fair_line(crews, red, blue)
+      }
+    }
+
+    (next, run) = (last - 1, 2 * (next - last + 1))
+  }
+
+  next
 }
 
 // Returns the regions at the tree's leaves, with each cut's left side before its right.
@@ -467,6 +514,13 @@ spec fn Region.has_fair_line(self, crews: Crews) -> Bool {
     any red_count: Int {
       any blue_count: Int { crews.can_count(line, red, blue, red_count, blue_count) }
     }
+  }
+}
+
+// No line is fair to any split of this count whose left crew is from low to high.
+spec fn Region.has_no_fair_line(self, count: Int, low: Int, high: Int) -> Bool {
+  every crews: Crews {
+    if crews.left + crews.right == count and low <= crews.left <= high { not @has_fair_line(crews) }
   }
 }
 

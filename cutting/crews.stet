@@ -59,6 +59,15 @@ pub spec fn Crews.most(self, total: Int) -> Int {
   (total * @left + @left + @right - 1) / (@left + @right)
 }
 
+// It splits the same team as the others, with a left crew that's no smaller.
+pub spec fn Crews.follow(self, other: Crews) -> Bool {
+  @left + @right == other.left + other.right and @left >= other.left
+}
+
+pub spec fn Crews.are_between(self, smallest: Crews, largest: Crews) -> Bool {
+  @follow(smallest) and largest.follow(self)
+}
+
 // The left side's count of red, of blue and of both together are each its share, rounded.
 pub spec fn Crews.are_fair(self, red: Int, blue: Int, all_red: Int, all_blue: Int) -> Bool {
   @least(all_red) <= red <= @most(all_red)

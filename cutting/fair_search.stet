@@ -60,15 +60,74 @@ fn clash(crews: Crews, one: [Point], other: [Point]) -> (Candidates, Candidates)
     none => has_no_clash(crews, one, other)
   }
 
-  (least, most) = (crews.share(one.size).least, crews.share(other.size).most)
-  if least == 0 or most == other.size { return none }
-
-  needed = Candidates { points: one, rank: one.size - least }
-  spare = Candidates { points: other, rank: other.size - most - 1 }
+  (needed, spare) = try limits(crews, crews, one, other)
   if is_red_on_right(needed, spare, Line.vertical(0)) { return (needed, spare) }
 
   proof limits_are_in_order(crews, needed, spare)
   none
+}
+
+// Returns the last point of one kind that the smallest left crew needs, and the first of the other
+// kind that the largest can't take, if there are both.
+fn limits(
+  smallest: Crews,
+  largest: Crews,
+  one: [Point],
+  other: [Point],
+) -> (Candidates, Candidates)? {
+  (least, most) = (smallest.share(one.size).least, largest.share(other.size).most)
+  if least == 0 or most == other.size { return none }
+
+  (
+    Candidates { points: one, rank: one.size - least },
+    Candidates { points: other, rank: other.size - most - 1 },
+  )
+}
+
+// Returns true if one search shows that no line is fair to these splits of a team, or to any
+// between them. If it doesn't, there may still be none.
+pub fn rules_out(smallest: Crews, largest: Crews, red: [Point], blue: [Point]) -> Bool {
+  claim if result {
+    every crews: Crews {
+      every line: Line {
+        not (crews.are_between(smallest, largest) and crews.accept(line, red, blue))
+      }
+    }
+  }
+
+  always_clash(smallest, largest, red, blue) or always_clash(smallest, largest, blue, red)
+}
+
+// In every direction, even the smallest left crew needs a point that's beyond the largest's reach.
+fn always_clash(smallest: Crews, largest: Crews, one: [Point], other: [Point]) -> Bool {
+  claim if result {
+    every crews: Crews {
+      every line: Line {
+        not (crews.are_between(smallest, largest)
+          and crews.can_share(line, one)
+          and crews.can_share(line, other))
+      }
+    }
+  }
+
+  (needed, spare) = limits(smallest, largest, one, other) else return false
+  if not is_red_on_right(needed, spare, Line.vertical(0)) { return false }
+  if find_passing_line(needed, spare) is not none { return false }
+
+  prove every crews: Crews {
+    every line: Line {
+      not (crews.are_between(smallest, largest)
+        and crews.can_share(line, one)
+        and crews.can_share(line, other))
+    }
+  } by {
+    shares_grow_with_crews(smallest, crews, one.size)
+    shares_grow_with_crews(crews, largest, other.size)
+    sides_place_median(needed, line, line)
+    sides_place_median(spare, line, line)
+  }
+
+  true
 }
 
 // Returns a line through both medians, unless red's is on the right in every direction.

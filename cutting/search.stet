@@ -21,7 +21,7 @@ import sorted
 
 import ../geometry/line { Line, Point, Side, is_side_for }
 import ./axis { Axis, Span }
-import ./crews { Crews, shares_add_up, sides_add_up }
+import ./crews { Crews, shares_add_up, shares_grow_with_crews, sides_add_up }
 
 // The directions that a counterclockwise turn from start to end goes through, which is at most a
 // quarter turn. Red's median is to the right of blue's at the start, and isn't at the end.

@@ -8,6 +8,7 @@ import ./helpers { at, box, circle, moved }
 import ./teams { describe }
 
 test "three towns with their shops at the center are divided among a large team" {
+  set_time_limit(60s)
   centers = [0, 3_000_000, 6_000_000]
   shops = centers.flat_map(east => List.filled(999, at(east, 0)))
   homes = centers.flat_map(east => moved(circle(33_333, 1_000_000), east))
@@ -53,6 +54,7 @@ test "no split that works is skipped" (seed: u32) {
 }
 
 test "large teams are served or refused in good time" {
+  set_time_limit(60s)
   var rng = random.new(each(0..10))
   (region, count) = towns(2001, 20_000, edit rng)
   regions = region.divide(count).regions() catch NoEvenDivision(_) { return }

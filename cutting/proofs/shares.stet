@@ -36,6 +36,17 @@ pub proof fn shares_add_up(crews: Crews, a: Int, b: Int) {
   share_is_within(crews, b)
 }
 
+pub proof fn shares_grow_with_crews(smaller: Crews, larger: Crews, total: Int) {
+  require total >= 0
+
+  claim if larger.follow(smaller) {
+    smaller.least(total) <= larger.least(total) and smaller.most(total) <= larger.most(total)
+  }
+
+  shares_are_rounded(smaller, total)
+  shares_are_rounded(larger, total)
+}
+
 pub proof fn equal_crews_halve(crews: Crews, total: Int) {
   require total >= 0, crews.left == crews.right
 
