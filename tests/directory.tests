@@ -1,0 +1,23 @@
+// Asking a very large team about many addresses. Any way of asking whose work for each address grew
+// with the team would run out of time.
+
+import halves { Point, Region, Tree }
+import random
+
+import ./helpers { Layout, box }
+
+fn owners(tree: Tree, addresses: [Point]) -> List<Int?> {
+  addresses.map(address => tree.find_region(address))
+}
+
+test "a team of 100,000 is asked about 100,000 addresses" {
+  set_time_limit(60s)
+  var rng = random.new(1)
+  (red, blue) = (Layout.scattered.points(400, edit rng), Layout.scattered.points(600, edit rng))
+  tree = Region.new(red, blue, box(0, 1_000_000)).divide(100_000)
+  regions = tree.regions()
+  addresses = Layout.scattered.points(100_000, edit rng)
+  for at, owner in owners(tree, addresses) {
+    expect owner is some(index) and regions[index].contains(addresses[at])
+  }
+}
