@@ -18,7 +18,7 @@ fn plain_owner(town: Region, tree: Tree, address: Point) -> Int? {
   if encloses(town.corners(), address) { plain_walk(tree, address) } else { none }
 }
 
-fn has_member(region: Region, address: Point) -> Bool {
+pub fn has_member(region: Region, address: Point) -> Bool {
   (region.red + region.blue).any(member => member.point == address)
 }
 

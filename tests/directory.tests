@@ -4,6 +4,7 @@
 import halves { Point, Region, Tree }
 import random
 
+import ./addresses { has_member }
 import ./helpers { Layout, box }
 
 fn owners(tree: Tree, addresses: [Point]) -> List<Int?> {
@@ -19,5 +20,22 @@ test "a team of 100,000 is asked about 100,000 addresses" {
   addresses = Layout.scattered.points(100_000, edit rng)
   for at, owner in owners(tree, addresses) {
     expect owner is some(index) and regions[index].contains(addresses[at])
+  }
+}
+
+// In some layouts nearly every member is on nearly every cut above it.
+test "a large team is asked about its members and their neighbors, in every layout" {
+  set_time_limit(60s)
+  var rng = random.new(1)
+  layout = each(Layout.all)
+  members = layout.points(30_000, edit rng)
+  town = Region.new(members[..10_000], members[10_000..], box(Int.min_value(), Int.max_value()))
+  tree = town.divide(32_768)
+  regions = tree.regions()
+  addresses = members + layout.points(170_000, edit rng)
+  for at, owner in owners(tree, addresses) {
+    region = regions[owner else panic("it's in town")]
+    expect region.contains(addresses[at])
+    if at < members.size { expect has_member(region, addresses[at]) }
   }
 }
