@@ -2,8 +2,9 @@
 
 ## Open questions about the spec
 - Does rule 11 have to hold in a tree that's built by hand with members on the wrong side of a fork's
-  line? It's taken not to, since a fork's trees are defined as its line's two sides. `find_region`
+  line? It's taken not to, since a fork's trees are defined as its line's two sides. `tree.find_region`
   doesn't look for such members, as searching every region made it 6 to 15 times slower for everyone.
+  A directory does find them, so that's the one case in which the two can differ.
 
 ## Rules that must always hold
 1. A cut between equal crews leaves at most half of the red points, and at most half of the blue,

@@ -51,6 +51,7 @@ For a picture of a larger town, run the demo: `stet run demo/main.stet > town.sv
 | `region.divide(count)` | Cuts until there are `count` regions, and returns a `Tree`, which is a `:leaf(region)` or a `:fork(line, left, right)`. It fails with `NoEvenDivision`, which has the count, if it finds no even division. That never happens for a power of two. |
 | `tree.regions()` | Lists the leaves, with each cut's left side before its right. |
 | `tree.find_region(point)` | Says which region any point belongs to, as an index in `tree.regions()`, counting from 0. It's `none` if the point is beyond the boundary. |
+| `tree.directory()` | Makes a `Directory`, whose `find_region(point)` gives the same answers, and is quick however many regions there are. It keeps the tree, as its `tree`. |
 | `region.red`, `region.blue` | The members. Each has its `point`, and its `index` in the list that you passed. |
 | `region.corners()` | The corners, counterclockwise. Their `x` and `y` are exact fractions, with `numerator`, `denominator` and `to_float()`. |
 | `region.contains(point)` | Says whether any point is inside the region or on its border. |
@@ -86,7 +87,16 @@ each cut in turn from the top of the tree down. So the answer is the first regio
 contains the point. Above, (4, 4) is on the cut between regions 1 and 2.
 
 A part of a tree goes by its own members alone. If you build a tree by hand, keep each fork's regions
-on their own sides of its line, as a cut does, since `find_region` doesn't look on the wrong side.
+on their own sides of its line, as a cut does, since `tree.find_region` doesn't look on the wrong
+side.
+
+`tree.find_region` takes longer the more regions there are. For a large team, make a directory once,
+and ask that. It gets a copy of the tree if you go on using yours.
+
+```stet
+directory = tree.directory()
+owners = addresses.map(address => directory.find_region(address))
+```
 
 ## When there's no even division
 `divide` tries the ways to split the workers into two crews, from the most even to the least, with the
@@ -160,6 +170,8 @@ integers. They don't cover time, or running out of memory or stack.
   `divide`, in each part of one, and in any other that has no member on the wrong side of a line.
 - In a tree from `divide`, a point gets no region if and only if it's outside the boundary. An address
   with no member gets the first region that contains it.
+- A directory gives the same answers as its tree, if that has no member on the wrong side of a line.
+  It gives a member's address the first region that lists one there in any tree at all.
 
 **What's accepted**
 - `Region.new` accepts every boundary that goes once around a convex shape with some area. It refuses
@@ -168,9 +180,10 @@ integers. They don't cover time, or running out of memory or stack.
   before blue.
 
 **No hangs or panics**
-- `halving_line`, `Region.new`, `cut`, `cut_for`, `divide` and `find_region` always end.
+- `halving_line`, `Region.new`, `cut`, `cut_for`, `divide`, `directory` and both `find_region` calls
+  always end.
 - `halving_line`, `Region.new`, `cut`, `cut_for`, `divide`, `side_of` and `contains` never panic. That
-  isn't proved of `find_region`, whose count would overflow in a tree with 2^63 regions.
+  isn't proved of `directory` or `find_region`, whose counts would overflow in a tree with 2^63 regions.
 - For a power of two, the tree is at most 20 levels deep.
 
 Two quick steps aren't proved: finding a median, and placing a point in the boundary by binary search.

@@ -4,6 +4,7 @@
 
 pub module
 
+part directory
 part proofs/tree
 
 import ./cutting/choice { choose_fair_line, choose_line }
@@ -250,12 +251,17 @@ pub fn Region.divide(self, count: Int) -> Tree fails BadRegionCount | NoEvenDivi
   claim (fails BadRegionCount(_)) == (count < 1 or count > 1_048_576)
   claim if fails NoEvenDivision(named) { named.count == count and not halves_to_one(count) }
   claim if succeeds { result.divides(self, count) and result.tiles(self) }
-  claim if succeeds { result.splits_at_each_cut() }
+  claim if succeeds {
+    result.splits_at_each_cut() and result.keeps_members_to_sides()
+  }
+
   claim if succeeds and halves_to_one(count) { result.is_balanced() }
   claim terminates
   claim never panics except ["deep recursion"]
 
-  cut_into(self, workers(count)) else fail NoEvenDivision { count }
+  tree = cut_into(self, workers(count)) else fail NoEvenDivision { count }
+  proof splitting_keeps_members_to_sides(tree)
+  tree
 }
 
 // Tries each way to split the workers, from the most even to the least, and takes the first that
@@ -411,7 +417,8 @@ fn Tree.follow_cuts(self, point: Point) -> Int? {
   }
 }
 
-// This is counted each time, since callers build and match forks, which have no place to keep it.
+// This is counted each time, since callers build and match forks, which have no place to keep it. A
+// Directory does keep it.
 fn Tree.region_count(self) -> Int {
   claim result == @leaves().size
 

@@ -132,6 +132,15 @@ proof fn points_are_listed(points: [Point], members: [Member], address: Point) {
   if points.find(address) is some(index) { prove members.has(Member { index, point: address }) }
 }
 
+// A dispatcher who changes over to a directory sends every call to the same worker as before.
+pub fn ask_both_ways(whole: Region, count: Int, address: Point) -> (Int?, Int?) {
+  claim if succeeds { result.0 == result.1 }
+  claim terminates
+
+  tree = whole.divide(count)
+  (tree.find_region(address), tree.directory().find_region(address))
+}
+
 // Follows the points through one cut, without the package's own terms for a share.
 pub fn cut_between(whole: Region, crews: Crews) -> Cut {
   spec red = whole.red.map(member => member.point)

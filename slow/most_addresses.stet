@@ -18,7 +18,8 @@ fn main() -> u8 {
   addresses = red[..40_000] + blue[..60_000] + in_square(100_000, edit rng)
 
   start = Clock.monotonic()
-  owners = addresses.map(address => tree.find_region(address))
+  directory = tree.directory()
+  owners = addresses.map(address => directory.find_region(address))
   Console.print("200,000 addresses: {Clock.monotonic() - start}")
 
   regions = tree.regions()

@@ -30,9 +30,10 @@ fn plain_walk(tree: Tree, address: Point) -> Int {
 
 fn check_addresses(town: Region, count: Int, addresses: [Point]) {
   tree = town.divide(count) catch NoEvenDivision(_) { return }
-  regions = tree.regions()
+  (regions, directory) = (tree.regions(), tree.directory())
   for address in addresses {
     owner = tree.find_region(address)
+    expect directory.find_region(address) == owner
     expect owner == plain_owner(town, tree, address)
     if not has_member(town, address) {
       expect owner == regions.find_where(region => region.contains(address))
@@ -43,7 +44,10 @@ fn check_addresses(town: Region, count: Int, addresses: [Point]) {
 }
 
 fn are_in(tree: Tree, region: Int?, addresses: [Point]) -> Bool {
-  addresses.all(address => tree.find_region(address) == region)
+  directory = tree.directory()
+  addresses.all(
+    address => tree.find_region(address) == region and directory.find_region(address) == region
+  )
 }
 
 fn cuts(tree: Tree) -> List<Line> {
@@ -204,11 +208,11 @@ test "each part of a tree that's rebuilt by hand sends its own members to their 
   town = Region.new(on_grid(red), on_grid(blue), box(0, 4))
   tree = town.divide(count) catch NoEvenDivision(_) { return }
   for part in parts(with_cuts_turned(tree, bits)) {
-    regions = part.regions()
+    (regions, directory) = (part.regions(), part.directory())
     for address in wider_grid() {
       first = regions.find_where(region => has_member(region, address))
         else regions.find_where(region => region.contains(address))
-      expect part.find_region(address) == first
+      expect part.find_region(address) == first and directory.find_region(address) == first
     }
   }
 }

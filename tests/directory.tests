@@ -8,7 +8,8 @@ import ./addresses { has_member }
 import ./helpers { Layout, box }
 
 fn owners(tree: Tree, addresses: [Point]) -> List<Int?> {
-  addresses.map(address => tree.find_region(address))
+  directory = tree.directory()
+  addresses.map(address => directory.find_region(address))
 }
 
 test "a team of 100,000 is asked about 100,000 addresses" {
