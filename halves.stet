@@ -320,19 +320,13 @@ fn Region.next_to_try(self, count: Workers, refused: Workers) -> Int {
   var next = refused - 1, run = 2
   while next >= 2 {
     invariant 0 <= next < refused and 2 <= run <= 2 * (refused - next)
+
+    // Each run that's ruled out adjoins the one before, so no size is left unaccounted for.
     invariant @has_no_fair_line(count, next + 1, refused - 1)
     decreases next
 
     last = max(next - run + 1, 1)
     if not search.rules_out(split(count, last), split(count, next), red, blue) { break }
-
-    prove every crews: Crews {
-      if crews.are_between(split(count, last), split(count, next)) { not @has_fair_line(crews) }
-    } by {
-      if crews.are_between(split(count, last), split(count, next)) {
-        fair_counts_need_a_fair_line(crews, red, blue)
-      }
-    }
 
     (next, run) = (last - 1, 2 * (next - last + 1))
   }

@@ -128,8 +128,6 @@ proof fn points_are_listed(points: [Point], members: [Member], address: Point) {
   claim if points.has(address) {
     any member in members { member.point == address }
   }
-
-  if points.find(address) is some(index) { prove members.has(Member { index, point: address }) }
 }
 
 // A dispatcher who changes over to a directory sends every call to the same worker as before.

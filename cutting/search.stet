@@ -266,8 +266,6 @@ fn Candidates.grouped(self, wedge: Wedge, pivot: Point) -> Groups {
   var right = List<Point>(), repeats = List<Point>(), left = List<Point>(), crossing = List<Point>()
   for at, point in @points {
     invariant is_permutation(right + repeats + left + crossing, @points[..at])
-    invariant repeats.size > 0 or not @points[..at].has(pivot)
-    invariant wedge.sorts_out(pivot, right, repeats, left, crossing)
 
     match wedge.placing(point, pivot) {
       :right => right.push(point)

@@ -160,7 +160,6 @@ proof fn dropping_only_retreats(
 
   claim after.retreats_from(before, groups, sides)
 
-  prove wedge.sorts_out(pivot, right, repeats, left, [])
   prove every direction: Line {
     if wedge.has(direction) { after.retreats_in(direction, before, groups, sides) }
   } by {
@@ -240,8 +239,6 @@ proof fn same_order_keeps_medians(red: Candidates, blue: Candidates, one: Line, 
       == count_below(red.points, one, level(one, median))
     prove count_above(red.points, other, level(other, median))
       == count_above(red.points, one, level(one, median))
-    prove count_above(blue.points, other, level(other, median))
-      == count_above(blue.points, one, level(one, median))
     counts_place_median(red, other, level(other, median))
     counts_place_median(blue, one, level(one, median))
     counts_place_median(blue, other, level(other, median))

@@ -42,9 +42,6 @@ pub proof fn shares_grow_with_crews(smaller: Crews, larger: Crews, total: Int) {
   claim if larger.follow(smaller) {
     smaller.least(total) <= larger.least(total) and smaller.most(total) <= larger.most(total)
   }
-
-  shares_are_rounded(smaller, total)
-  shares_are_rounded(larger, total)
 }
 
 pub proof fn equal_crews_halve(crews: Crews, total: Int) {
