@@ -115,17 +115,26 @@ not that none exists.
 - A region can be just a segment or a point, with two corners or one. That happens when points are
   collinear, repeated or on the boundary, or when there are hardly any left to share.
 - `Region.new` and a cut take close to linear time in the points and the corners. Dividing a million
-  points among 1,024 regions took about two seconds and 100 MB. `contains` tries every edge.
-- Among 768, 999 or 1,000 workers, a million scattered points take about as long. Refusing 100,000
-  points for 3 workers took from 0.1 to 3 seconds. A larger team has more splits to try, and each may
-  have its own below it, so its refusal can take far longer: a ring of 100,000 homes around 999
-  shops took about a minute to refuse for 999 workers.
-- A division that succeeds can be that slow too, if its first splits fail. Three square grids of homes,
-  a million in all, each with 99 shops at its center, took six minutes for 297 workers, and a second
-  for 298.
-- `find_region` counts the regions that come before its answer, and tries each edge of one region.
-  Among 1,000 regions, 100,000 addresses took about 0.1 seconds, and among 10,000 about 1.4. Among
-  1,048,576, each address took about 16 ms. In a region with 100,000 corners, each took 0.15 ms.
+  points among 1,024 regions took about three seconds and 100 MB, and among 768, 999 or 1,000 about as
+  long. `contains` tries every edge.
+- A cut stays close to linear however many points share an address. In a town of a million homes, a
+  third of them at one address, a cut for crews of 1 and 2 took a second, and a refusal 1.4. The
+  slowest cuts are for towns that are nearly fair in every direction, such as two rings of almost the
+  same radius. Refusing a million such points took from 8 to 21 seconds, and 100,000 took 1 to 3.
+- Splits with no fair line are ruled out many at a time. Three square grids of homes, a million in all,
+  each with 99 shops at its center, took 9 seconds for 297 workers, and 2 for 298. A ring of 100,000
+  homes around 999 shops took half a second to refuse for 999 workers.
+- **A large team can still be slow**, whether it's served or refused in the end, and there's no limit
+  for every town. Splits that are all nearly fair have to be refused a few at a time, and when a cut's
+  side can't be divided, that's only found by trying each of its splits. Two rings of 50,001 points,
+  one half as wide as the other, took 8 seconds to refuse for 999 workers, or 24 if it was four fifths
+  as wide. The first pair took 75 with 500,001 in each. A power of two never has this trouble.
+- `tree.find_region` counts the regions that come before its answer, and looks for a member on both
+  sides of each cut that the point is on. Among 1,000 regions, 100,000 addresses took 0.3 seconds, or
+  one second with every member on one street. Among 100,000 regions, each address took 0.7 ms.
+- A directory only walks down the tree. With a million members and 1,048,576 regions, making one and
+  asking about 200,000 addresses took under a second. It keeps an entry for each member's address.
+- Either `find_region` may try each edge of one region, which took 0.15 ms with 100,000 corners.
 - Each region takes about 600 bytes, even if it's empty.
 
 ## What's proved
@@ -153,6 +162,8 @@ integers. They don't cover time, or running out of memory or stack.
   than another, of either kind or of both together.
 - `divide` always succeeds for a power of two that's in range, with equal crews at every cut. That it
   finds a division for any other count is only tested.
+- The splits that `divide` rules out without trying them have no fair line, in the same sense as for
+  `cut_for`.
 - Every point belongs to exactly one region, and that region `contains` it.
 
 **The shapes.** These cover every point with fractional coordinates too, so no sliver can escape them.
@@ -163,9 +174,9 @@ integers. They don't cover time, or running out of memory or stack.
 - `contains` is true of just the points in a region or on its border.
 
 **The addresses**
-- In any tree, the region that `find_region` names is in the list, and `contains` the point. Either it
-  has a member there, or at each cut above it, it's on the point's side, or on the left if the point is
-  on the line.
+- In any tree, the region that `tree.find_region` names is in the list, and `contains` the point.
+  Either it has a member there, or at each cut above it, it's on the point's side, or on the left if
+  the point is on the line.
 - A member's address gets the first region that lists a member there. That holds in a tree from
   `divide`, in each part of one, and in any other that has no member on the wrong side of a line.
 - In a tree from `divide`, a point gets no region if and only if it's outside the boundary. An address
@@ -202,6 +213,7 @@ at the ends of Int's range and on random sets:
 - Reordering the points, or listing the boundary another way, changes no region.
 
 The scripts in test/ and slow/ measure the speed. Tests would also run out of time if the work grew
-quadratically on a boundary with many corners, on a ring with one fair line or none, or on points
-arranged to defeat the search's random choices. Those choices come from a SHA-256 digest of the points,
-so that nobody can know them in advance.
+quadratically on a boundary with many corners, on a ring with one fair line or none, on many repeats
+of an address, on a long run of refused splits, on a large team's directory, or on points arranged to
+defeat the search's random choices. Those choices come from a SHA-256 digest of the points, so that
+nobody can know them in advance.
