@@ -1,5 +1,5 @@
-import ../tests/fairness { Crew, is_fair }
-import ../tests/helpers { Cell, on_grid }
+import ../tests/support/fairness { Crew, is_fair }
+import ../tests/support/helpers { Cell, on_grid }
 
 type Small = Int where 0 <= it <= 5
 

@@ -1,6 +1,6 @@
 import random
-import ../tests/fairness { chosen_counts }
-import ../tests/helpers { at }
+import ../tests/support/fairness { chosen_counts }
+import ../tests/support/helpers { at }
 
 expect Crews { left: 2, right: 3 }.share(10) == Share { least: 4, most: 4 }
 expect Crews { left: 2, right: 3 }.share(11) == Share { least: 4, most: 5 }

@@ -1,6 +1,5 @@
-import ../tests/helpers { Cell, at, on_grid }
-
-fn indexes(members: [Member]) -> List<Size> { members.map(member => member.index) }
+import ../tests/support/helpers { Cell, at, on_grid }
+import ../tests/support/views { indexes }
 
 test "members are in order of x, y and index" (cells: [Cell]) {
   members = enroll(on_grid(cells))

@@ -1,5 +1,5 @@
-import ../tests/fairness { Crew, has_fair_line, is_fair, ringed_town }
-import ../tests/helpers { Cell, Layout, at, is_halved, on_grid }
+import ../tests/support/fairness { Crew, has_fair_line, is_fair, ringed_town }
+import ../tests/support/helpers { Cell, Layout, at, is_halved, on_grid }
 
 fn halves_both(red: [Point], blue: [Point]) -> Bool {
   line = halving_line(red, blue)

@@ -1,4 +1,4 @@
-import ../tests/helpers { at }
+import ../tests/support/helpers { at }
 
 test "a crossing is given in lowest terms" {
   corner = Crossing.new(

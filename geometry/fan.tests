@@ -1,4 +1,4 @@
-import ../tests/helpers { Cell, Step, at, boundary_around, with_midpoints }
+import ../tests/support/helpers { Cell, Step, at, boundary_around, with_midpoints }
 import ./polygon { Polygon }
 
 // A fan that missed some points would only make the package slow, which no proof would notice.

@@ -1,5 +1,5 @@
-import ../tests/helpers { Cell, Step, at, boundary_around, on_grid, plain_side, wider_grid }
-import ../tests/shapes { encloses, is_split }
+import ../tests/support/helpers { Cell, Step, at, boundary_around, on_grid, plain_side, wider_grid }
+import ../tests/support/shapes { encloses, is_split }
 
 const triangle = [at(0, 0), at(4, 0), at(0, 4)]
 

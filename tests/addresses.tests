@@ -3,11 +3,13 @@
 import halves { Line, NoEvenDivision, Point, Region, Tree }
 import random
 
-import ./crews { readme_town, ring_with_a_shop_off_center }
-import ./helpers { Cell, Layout, Step, at, boundary_around, box, on_grid, plain_side, wider_grid }
-import ./shapes { encloses }
-
-type Team = Int where 1 <= it <= 13
+import ./support/fairness { Team }
+import ./support/helpers {
+  Cell, Layout, Step, at, boundary_around, box, on_grid, plain_side, wider_grid,
+}
+import ./support/shapes { encloses }
+import ./support/towns { high_street, readme_town, ring_with_a_shop_off_center }
+import ./support/views { has_member }
 
 // Follows the ticket's words, in big integers. It tests the town's border, and never a region's.
 fn plain_owner(town: Region, tree: Tree, address: Point) -> Int? {
@@ -16,10 +18,6 @@ fn plain_owner(town: Region, tree: Tree, address: Point) -> Int? {
   }
 
   if encloses(town.corners(), address) { plain_walk(tree, address) } else { none }
-}
-
-pub fn has_member(region: Region, address: Point) -> Bool {
-  (region.red + region.blue).any(member => member.point == address)
 }
 
 fn plain_walk(tree: Tree, address: Point) -> Int {
@@ -56,9 +54,7 @@ fn cuts(tree: Tree) -> List<Line> {
 }
 
 test "an address on a street's cut belongs to the west, and one on its border is inside" {
-  red = [at(1, 1), at(5, 1), at(9, 1)]
-  blue = [2, 3, 6, 7, 10, 11].map(x => at(x, 3))
-  tree = Region.new(red, blue, [at(0, 0), at(12, 0), at(12, 4), at(0, 4)]).divide(3)
+  tree = high_street().divide(3)
   expect cuts(tree) == [Line.vertical(4), Line.vertical(8)]
   expect are_in(tree, 0, [at(1, 2), at(4, 2), at(0, 0)])
   expect are_in(tree, 1, [at(5, 1), at(6, 2), at(8, 0)])

@@ -1,51 +1,14 @@
 import halves { BadRegionCount, Cut, Line, Member, NoFairLine, Point, Region }
 import random
 
-import ./cut { check_cut, check_parts, square_lines }
-import ./fairness { Crew, chosen_counts, has_fair_line, is_fair, ringed_town }
-import ./helpers {
+import ./cut { square_lines }
+import ./support/checks { checked_cut }
+import ./support/fairness { Crew, chosen_counts, has_fair_line, is_fair, ringed_town }
+import ./support/helpers {
   Cell, Layout, Step, at, boundary_around, box, dented_ring, moved, on_grid, ring, wide_ring,
 }
-
-pub fn points_of(members: [Member]) -> List<Point> { members.map(member => member.point) }
-
-pub fn readme_town() -> Region {
-  shops = [at(1, 1), at(2, 7), at(4, 3), at(8, 2)]
-  homes = [at(1, 4), at(3, 9), at(5, 6), at(6, 1), at(7, 8), at(9, 5), at(9, 9), at(9, 9)]
-  Region.new(shops, homes, box(0, 10)) catch e { panic("{e}") }
-}
-
-pub fn ring_with_a_shop_off_center() -> Region {
-  Region.new(List.filled(4, at(0, 0)) + [at(24, 0)], wide_ring(), box(-30, 30)) catch e {
-    panic("{e}")
-  }
-}
-
-pub fn two_rings() -> Region {
-  shops = List.filled(3, at(-10, 0)) + List.filled(3, at(10, 0))
-  boundary = [at(-20, -6), at(20, -6), at(20, 6), at(-20, 6)]
-  Region.new(shops, moved(ring(), -10) + moved(ring(), 10), boundary) catch e { panic("{e}") }
-}
-
-// Checks a cut, or its refusal, against the ticket's words.
-pub fn checked_cut(region: Region, left: Int, right: Int) -> Cut? {
-  (red, blue) = (points_of(region.red), points_of(region.blue))
-  cut = region.cut_for(left, right) catch NoFairLine(e) {
-    expect e == NoFairLine { left_crew: left, right_crew: right }
-    expect not has_fair_line(red, blue, left, right)
-    return none
-  }
-
-  expect chosen_counts(cut.line, red, blue, left, right) == (cut.left.red.size, cut.left.blue.size)
-  if left == right {
-    expect cut.line == region.cut().line
-    check_cut(region, cut)
-  } else {
-    check_parts(region, cut)
-  }
-
-  cut
-}
+import ./support/towns { readme_town, ring_with_a_shop_off_center, two_rings }
+import ./support/views { indexes }
 
 test "crews of 3 and 1 share the README's town, and equal crews halve it" {
   town = readme_town()
@@ -80,7 +43,7 @@ test "no line is fair when the shops are in the middle of a ring of homes" {
 test "the only fair line is found" {
   cut = Region.new(List.filled(3, at(0, 0)), dented_ring(), box(-10, 10)).cut_for(1, 2)
   expect cut.line.side_of(at(0, 0)) == :on and cut.line.side_of(at(3, 4)) == :on
-  expect cut.left.red.map(member => member.index) == [0]
+  expect indexes(cut.left.red) == [0]
   expect cut.left.blue.map(member => cut.line.side_of(member.point)) == List.filled(4, :left)
 }
 

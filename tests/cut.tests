@@ -1,53 +1,20 @@
 import halves { Cut, Line, Member, Outside, Point, Region }
 import random
 
-import ./helpers {
+import ./support/checks { check_cut }
+import ./support/helpers {
   Cell, Layout, at, boundary_around, box, is_halved, on_grid, plain_side, wider_grid,
 }
-import ./shapes { encloses, is_split, is_well_formed }
-
-// Checks one cut against the spec's words.
-pub fn check_cut(region: Region, cut: Cut) {
-  for members in [region.red, region.blue] {
-    expect is_halved(members.map(member => member.point), cut.line)
-  }
-
-  expect (cut.left.red.size - cut.right.red.size).abs() <= 1
-  expect (cut.left.blue.size - cut.right.blue.size).abs() <= 1
-  check_parts(region, cut)
-}
-
-// Checks what holds of a cut whatever its crews are.
-pub fn check_parts(region: Region, cut: Cut) {
-  check_kind(region.red, cut.line, cut.left.red, cut.right.red)
-  check_kind(region.blue, cut.line, cut.left.blue, cut.right.blue)
-  expect is_split(region.corners(), cut.line, cut.left.corners(), cut.right.corners())
-
-  // The other part's members, and a grid that reaches past a small boundary, try `contains` on
-  // points that it has to refuse.
-  probes = (region.red + region.blue).map(member => member.point) + wider_grid()
-  for part in [cut.left, cut.right] {
-    corners = part.corners()
-    expect corners.all(corner => is_well_formed(corner.x) and is_well_formed(corner.y))
-    expect (part.red + part.blue).all(member => encloses(corners, member.point))
-    expect probes.all(point => part.contains(point) == encloses(corners, point))
-  }
-}
-
-fn check_kind(members: [Member], line: Line, left: [Member], right: [Member]) {
-  expect (left + right).sorted_by(m => m.index) == members.sorted_by(m => m.index)
-
-  on_line = (left + right).filter(member => plain_side(line, member.point) == 0)
-  expect on_line.map(member => (member.point.x, member.point.y, member.index)).is_sorted()
-}
+import ./support/shapes { encloses, is_split, is_well_formed }
+import ./support/views { indexes, points_of }
 
 test "two clusters are cut by one slanted line" {
   red = [at(1, 1), at(2, 3), at(3, 1)]
   blue = [at(7, 5), at(8, 8), at(9, 5)]
   cut = Region.new(red, blue, box(0, 10)).cut()
   expect cut.line == Line { from: at(1, 1), to: at(7, 5) }
-  expect cut.left.red.map(member => member.index) == [0, 1]
-  expect cut.left.blue.map(member => member.index) == [1]
+  expect indexes(cut.left.red) == [0, 1]
+  expect indexes(cut.left.blue) == [1]
   expect "{cut.left.corners()}" == "[(10, 7), (10, 10), (0, 10), (0, 1/3)]"
 }
 
@@ -153,8 +120,8 @@ test "the order of the input changes only the indexes" {
   rng.shuffle(edit blue)
   second = Region.new(red, blue, boundary).cut()
   expect first.line == second.line
-  expect first.left.red.map(m => m.point) == second.left.red.map(m => m.point)
-  expect first.left.blue.map(m => m.point) == second.left.blue.map(m => m.point)
+  expect points_of(first.left.red) == points_of(second.left.red)
+  expect points_of(first.left.blue) == points_of(second.left.blue)
 }
 
 test "an empty triangle is cut the same way, whichever corner is listed first" {

@@ -4,8 +4,8 @@
 import halves { Point, Region, Tree }
 import random
 
-import ./addresses { has_member }
-import ./helpers { Layout, box }
+import ./support/helpers { Layout, box }
+import ./support/views { has_member }
 
 fn owners(tree: Tree, addresses: [Point]) -> List<Int?> {
   directory = tree.directory()

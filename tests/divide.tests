@@ -1,8 +1,10 @@
 import halves { BadRegionCount, Member, Point, Region, Tree }
 import random
 
-import ./cut { check_cut }
-import ./helpers { Cell, Layout, Step, at, boundary_around, box, on_grid, with_midpoints }
+import ./support/checks { check_cut, check_regions }
+import ./support/helpers { Cell, Layout, Step, at, boundary_around, box, on_grid, with_midpoints }
+import ./support/towns { readme_town }
+import ./support/views { indexes, outlines, points_of }
 
 type Depth = Int where 0 <= it <= 4
 
@@ -23,15 +25,6 @@ fn check_tree(region: Region, tree: Tree) {
   }
 }
 
-// Checks that each point is in exactly one region, and that no two regions' loads differ by two.
-fn check_loads(points: [Point], loads: [List<Member>]) {
-  members = loads.flat_map(load => copy load).sorted_by(member => member.index)
-  expect members == List.filled_by(points.size, index => Member { index, point: points[index] })
-  expect is_even(loads.map(load => load.size))
-}
-
-fn is_even(sizes: [Size]) -> Bool { sizes.all(a => sizes.all(b => a <= b + 1)) }
-
 fn check_division(red: [Point], blue: [Point], boundary: [Point], count: Int) {
   whole = Region.new(red, blue, boundary)
   tree = whole.divide(count)
@@ -39,18 +32,9 @@ fn check_division(red: [Point], blue: [Point], boundary: [Point], count: Int) {
   check_regions(red, blue, tree.regions(), count)
 }
 
-pub fn check_regions(red: [Point], blue: [Point], regions: [Region], count: Int) {
-  expect regions.size == count
-  check_loads(red, regions.map(region => region.red))
-  check_loads(blue, regions.map(region => region.blue))
-  expect is_even(regions.map(region => region.red.size + region.blue.size))
-}
-
 test "the README's example makes the regions that it shows" {
-  shops = [at(1, 1), at(2, 7), at(4, 3), at(8, 2)]
-  homes = [at(1, 4), at(3, 9), at(5, 6), at(6, 1), at(7, 8), at(9, 5), at(9, 9), at(9, 9)]
-  regions = Region.new(shops, homes, box(0, 10)).divide(4).regions()
-  expect regions.map(r => "{r.red.map(m => m.index)} {r.blue.map(m => m.index)} {r.corners()}") == [
+  regions = readme_town().divide(4).regions()
+  expect regions.map(r => "{indexes(r.red)} {indexes(r.blue)} {r.corners()}") == [
     "[1] [1, 4] [(6, 6), (10, 10), (0, 10), (0, 6)]",
     "[0] [0, 2] [(0, 0), (6, 6), (0, 6)]",
     "[2] [6, 7] [(10, 27/5), (10, 10), (7/3, 7/3)]",
@@ -132,12 +116,8 @@ test "a count below 1 or above the limit is refused" {
   expect Region.new([], [], box(0, 4)).divide(count) fails BadRegionCount(e) and e.count == count
 }
 
-pub fn outlines(tree: Tree) -> List<Text> {
-  tree.regions().map(region => region.corners().map(corner => "{corner}").sorted().join(" "))
-}
-
-fn points_of(tree: Tree) -> List<(List<Point>, List<Point>)> {
-  tree.regions().map(region => (region.red.map(m => m.point), region.blue.map(m => m.point)))
+fn points_by_region(tree: Tree) -> List<(List<Point>, List<Point>)> {
+  tree.regions().map(region => (points_of(region.red), points_of(region.blue)))
 }
 
 test "the order of the input changes no region, however deep" {
@@ -149,7 +129,7 @@ test "the order of the input changes no region, however deep" {
   rng.shuffle(edit red)
   rng.shuffle(edit blue)
   second = Region.new(red, blue, boundary).divide(count)
-  expect outlines(first) == outlines(second) and points_of(first) == points_of(second)
+  expect outlines(first) == outlines(second) and points_by_region(first) == points_by_region(second)
 }
 
 test "a boundary's start, its direction and extra corners change no region" (
@@ -172,7 +152,7 @@ test "a boundary's start, its direction and extra corners change no region" (
   count = if is_halving { 256 } else { 211 }
   first = Region.new(red_points, blue_points, plain).divide(count)
   second = Region.new(red_points, blue_points, other).divide(count)
-  expect outlines(first) == outlines(second) and points_of(first) == points_of(second)
+  expect outlines(first) == outlines(second) and points_by_region(first) == points_by_region(second)
 }
 
 fn doubled(cells: [Cell]) -> List<Point> { cells.map(((x, y)) => at(2 * x, 2 * y)) }

@@ -3,7 +3,7 @@
 
 import halves { Outside, Point, Region }
 
-import ./helpers { at, with_midpoints }
+import ./support/helpers { at, with_midpoints }
 
 const corner_count = 50_000
 

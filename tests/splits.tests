@@ -4,8 +4,8 @@
 import halves { NoEvenDivision, NoFairLine, Point, Region, Tree }
 import random { Rng }
 
-import ./helpers { at, box, circle, moved }
-import ./teams { describe }
+import ./support/helpers { at, box, circle, moved }
+import ./support/views { describe }
 
 test "three towns with their shops at the center are divided among a large team" {
   set_time_limit(60s)

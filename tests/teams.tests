@@ -3,12 +3,13 @@
 import halves { Member, NoEvenDivision, Point, Region, Tree }
 import random
 
-import ./crews { checked_cut, readme_town, ring_with_a_shop_off_center, two_rings }
-import ./divide { check_regions, outlines }
-import ./fairness { ringed_town }
-import ./helpers { Cell, Layout, Step, at, boundary_around, box, dented_ring, moved, on_grid, ring }
-
-type Team = Int where 1 <= it <= 13
+import ./support/checks { check_regions, checked_cut }
+import ./support/fairness { Team, ringed_town }
+import ./support/helpers {
+  Cell, Layout, Step, at, boundary_around, box, dented_ring, moved, on_grid, ring,
+}
+import ./support/towns { high_street, readme_town, ring_with_a_shop_off_center, two_rings }
+import ./support/views { describe, indexes, outlines, points_of }
 
 // Divides as the ticket says to, and checks each cut and each refusal on the way.
 fn plain_division(region: Region, count: Int) -> Tree? {
@@ -28,13 +29,6 @@ fn plain_division(region: Region, count: Int) -> Tree? {
   none
 }
 
-pub fn describe(tree: Tree) -> Text {
-  match tree {
-    :leaf(region) => "{region.red} {region.blue} {region.corners()}"
-    :fork(line, left, right) => "{line} ({describe(left)}) ({describe(right)})"
-  }
-}
-
 fn checked_division(red: [Point], blue: [Point], boundary: [Point], count: Int) -> Tree? {
   whole = Region.new(red, blue, boundary)
   expected = plain_division(whole, count) else {
@@ -48,8 +42,6 @@ fn checked_division(red: [Point], blue: [Point], boundary: [Point], count: Int) 
   tree
 }
 
-fn indexes(members: [Member]) -> List<Size> { members.map(member => member.index) }
-
 fn loads(tree: Tree) -> List<(Int, Int)> {
   tree.regions().map(region => (Int(region.red.size), Int(region.blue.size)))
 }
@@ -61,9 +53,7 @@ fn first_crews(tree: Tree) -> (Int, Int) {
 }
 
 test "a street is divided among 3 by two vertical cuts" {
-  red = [at(1, 1), at(5, 1), at(9, 1)]
-  blue = [2, 3, 6, 7, 10, 11].map(x => at(x, 3))
-  tree = Region.new(red, blue, [at(0, 0), at(12, 0), at(12, 4), at(0, 4)]).divide(3)
+  tree = high_street().divide(3)
   expect tree.regions().map(r => "{indexes(r.red)} {indexes(r.blue)}")
     == ["[0] [0, 1]", "[1] [2, 3]", "[2] [4, 5]"]
   expect outlines(tree) == [
@@ -113,7 +103,7 @@ test "if the most even split has no fair line, the next is tried" {
 
   first = tree.regions()[0]
   expect indexes(first.red) == [4]
-  expect first.blue.map(member => member.point) == [at(20, -15), at(24, -7), at(24, 7), at(25, 0)]
+  expect points_of(first.blue) == [at(20, -15), at(24, -7), at(24, 7), at(25, 0)]
 }
 
 test "if a cut's sides can't be divided, the next split is tried" {

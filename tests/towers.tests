@@ -4,9 +4,10 @@
 import halves { NoEvenDivision, NoFairLine, Point, Region }
 import random { Rng }
 
-import ./crews { checked_cut, points_of }
-import ./fairness { is_fair }
-import ./helpers { at, box, circle, dented_ring, grid, ring }
+import ./support/checks { checked_cut }
+import ./support/fairness { is_fair }
+import ./support/helpers { at, box, circle, dented_ring, grid, ring }
+import ./support/views { points_of }
 
 // Returns the ticket's town, in which a third of the homes are at the center.
 fn tower_block_town(shops: [Point], are_shops_red: Bool) -> Region {

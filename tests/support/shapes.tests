@@ -2,9 +2,9 @@
 
 import big { Integer }
 
-import ../geometry/crossing { Corner }
-import ../geometry/fraction { Fraction }
-import ../geometry/line { Line, Point }
+import ../../geometry/crossing { Corner }
+import ../../geometry/fraction { Fraction }
+import ../../geometry/line { Line, Point }
 
 // The bottom is positive.
 data Ratio { top: Integer, bottom: Integer }

@@ -3,10 +3,11 @@
 import math { tau }
 import random { Rng }
 
-import ../geometry/line { Line, Point }
+import ../../geometry/line { Line, Point }
 import ./helpers { at, plain_side }
 
 pub type Crew = Int where 1 <= it <= 7
+pub type Team = Int where 1 <= it <= 13
 
 // The count is less than one away from the left crew's exact share.
 fn is_share(count: Int, total: Int, left_crew: Int, right_crew: Int) -> Bool {

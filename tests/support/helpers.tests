@@ -5,7 +5,7 @@ import big { Integer }
 import math { tau }
 import random { Rng }
 
-import ../geometry/line { Line, Point }
+import ../../geometry/line { Line, Point }
 
 // A grid this small is full of repeated and collinear points.
 pub type Step = Int where 0 <= it <= 4
