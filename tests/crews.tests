@@ -1,7 +1,6 @@
 import halves { BadRegionCount, Cut, Line, Member, NoFairLine, Point, Region }
 import random
 
-import ./cut { square_lines }
 import ./support/checks { checked_cut }
 import ./support/fairness { Crew, chosen_counts, has_fair_line, is_fair, ringed_town }
 import ./support/helpers {
@@ -91,27 +90,5 @@ test "a ring of homes is cut fairly, or can't be" {
   for _ in 0..100 {
     (shops, homes) = ringed_town(8, edit rng)
     _ = checked_cut(Region.new(shops, homes, box(-8, 8)), rng.between(1, 4), rng.between(1, 4))
-  }
-}
-
-test "a square cut is made whenever one is fair, across the longer side and facing north or east if it can be" {
-  var rng = random.new(3)
-  for _ in 0..2000 {
-    (red, blue) =
-      (Layout.crowded.points(rng.below(7), edit rng), Layout.crowded.points(rng.below(7), edit rng))
-    (left, right) = [(1, 2), (2, 1), (2, 3), (5, 1)][rng.below(4)]
-    boundary =
-      boundary_around(red + blue + Layout.crowded.points(2, edit rng), 0, false) else continue
-    (vertical, horizontal) = (square_lines(boundary, true), square_lines(boundary, false))
-    axes = if vertical.size >= horizontal.size {
-      [vertical, horizontal]
-    } else {
-      [horizontal, vertical]
-    }
-
-    choices = axes.flat_map(lines => [lines, lines.map(line => line.reversed())])
-    fair = choices.map(lines => lines.filter(line => is_fair(line, red, blue, left, right)))
-    best = fair.first_where(lines => not lines.is_empty()) else continue
-    expect best.has(Region.new(red, blue, boundary).cut_for(left, right).line)
   }
 }

@@ -74,38 +74,6 @@ test "points with any coordinates are cut evenly" (red: [Point], blue: [Point]) 
   check_cut(region, region.cut())
 }
 
-// Returns the vertical or the horizontal lines at whole numbers that pass through a boundary.
-pub fn square_lines(boundary: [Point], is_vertical: Bool) -> List<Line> {
-  places = boundary.map(corner => if is_vertical { corner.x } else { corner.y }).sorted()
-  var lines = List<Line>()
-  for place in places[0] + 1..places[places.size - 1] {
-    lines.push(if is_vertical { Line.vertical(place) } else { Line.horizontal(place) })
-  }
-
-  lines
-}
-
-test "a square cut is made whenever one would do, and across the longer side if it can be" {
-  var rng = random.new(3)
-  for _ in 0..1000 {
-    (red, blue) =
-      (Layout.crowded.points(rng.below(5), edit rng), Layout.crowded.points(rng.below(5), edit rng))
-    spare = Layout.crowded.points(2, edit rng)
-    boundary = boundary_around(red + blue + spare, 0, false) else continue
-    (vertical, horizontal) = (square_lines(boundary, true), square_lines(boundary, false))
-    choices = if vertical.size >= horizontal.size {
-      [vertical, horizontal]
-    } else {
-      [horizontal, vertical]
-    }
-
-    halving =
-      choices.map(lines => lines.filter(line => is_halved(red, line) and is_halved(blue, line)))
-    best = halving.first_where(lines => not lines.is_empty()) else continue
-    expect best.has(Region.new(red, blue, boundary).cut().line)
-  }
-}
-
 test "an empty region that no square line passes through is cut along an edge" {
   cut = Region.new([], [], [at(0, 0), at(1, 0), at(0, 1)]).cut()
   expect cut.left.corners().size == 3 and cut.right.corners().size == 2

@@ -1,9 +1,10 @@
 // Teams that have a long run of splits with no fair line before one that works. A division that
 // searched the town again for each of them would run out of time.
 
-import halves { NoEvenDivision, NoFairLine, Point, Region, Tree }
+import halves { Cut, NoEvenDivision, NoFairLine, Point, Region, Tree }
 import random { Rng }
 
+import ./support/division { cut_if_fair, plain_division }
 import ./support/helpers { at, box, circle, moved }
 import ./support/views { describe }
 
@@ -31,23 +32,12 @@ fn towns(shops_each: Size, homes_each: Size, edit rng: Rng) -> (Region, Int) {
   (Region.new(red, blue, box(-10_000_000, 10_000_000)), shops.size)
 }
 
-fn try_every_split(region: Region, count: Int) -> Tree? {
-  if count == 1 { return :leaf(region) }
-
-  for left_crew in reverse 1..=count / 2 {
-    cut = region.cut_for(left_crew, count - left_crew) catch NoFairLine(_) { continue }
-    left = try_every_split(cut.left, left_crew) else continue
-    right = try_every_split(cut.right, count - left_crew) else continue
-    return :fork(cut.line, left, right)
-  }
-
-  none
-}
-
 test "no split that works is skipped" (seed: u32) {
   var rng = random.new(seed)
   (region, count) = towns(rng.between(3, 25), rng.between(30, 200), edit rng)
-  match try_every_split(region, count) {
+
+  // These towns are too large for `checked_cut`, which tries every line behind a refusal.
+  match plain_division(region, count, cut_if_fair) {
     some(tree) => expect describe(region.divide(count)) == describe(tree)
     none => expect region.divide(count) fails NoEvenDivision { .. }
   }

@@ -4,6 +4,7 @@ import halves { Member, NoEvenDivision, Point, Region, Tree }
 import random
 
 import ./support/checks { check_regions, checked_cut }
+import ./support/division { plain_division }
 import ./support/fairness { Team, ringed_town }
 import ./support/helpers {
   Cell, Layout, Step, at, boundary_around, box, dented_ring, moved, on_grid, ring,
@@ -11,27 +12,10 @@ import ./support/helpers {
 import ./support/towns { high_street, readme_town, ring_with_a_shop_off_center, two_rings }
 import ./support/views { describe, indexes, outlines, points_of }
 
-// Divides as the ticket says to, and checks each cut and each refusal on the way.
-fn plain_division(region: Region, count: Int) -> Tree? {
-  if count == 1 { return :leaf(region) }
-
-  var left_crew = count / 2
-  while left_crew > 0 {
-    if checked_cut(region, left_crew, count - left_crew) is some(cut)
-        and plain_division(cut.left, left_crew) is some(left)
-        and plain_division(cut.right, count - left_crew) is some(right) {
-      return :fork(cut.line, left, right)
-    }
-
-    left_crew -= 1
-  }
-
-  none
-}
-
+// Compares `divide` with the model, and checks each cut and each refusal on the way.
 fn checked_division(red: [Point], blue: [Point], boundary: [Point], count: Int) -> Tree? {
   whole = Region.new(red, blue, boundary)
-  expected = plain_division(whole, count) else {
+  expected = plain_division(whole, count, checked_cut) else {
     expect whole.divide(count) fails NoEvenDivision(e) and e.count == count
     return none
   }
