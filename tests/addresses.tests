@@ -11,7 +11,8 @@ import ./support/shapes { encloses }
 import ./support/towns { high_street, readme_town, ring_with_a_shop_off_center }
 import ./support/views { has_member }
 
-// Follows the ticket's words, in big integers. It tests the town's border, and never a region's.
+// Follows README.md's rule for addresses, in big integers. It tests the town's border, and never a
+// region's.
 fn plain_owner(town: Region, tree: Tree, address: Point) -> Int? {
   if tree.regions().find_where(region => has_member(region, address)) is some(index) {
     return index
@@ -62,7 +63,7 @@ test "an address on a street's cut belongs to the west, and one on its border is
   expect are_in(tree, none, [at(13, 2), at(6, -1), at(4, 5)])
 }
 
-test "addresses in the README's town go left at each cut that they're on" {
+test "addresses with no member in the README's town go left at each cut that they're on" {
   tree = readme_town().divide(4)
   expect are_in(tree, 0, [at(2, 9), at(3, 6), at(6, 6)])
   expect are_in(tree, 1, [at(1, 3), at(4, 4)])
@@ -115,7 +116,7 @@ test "a tree that's built by hand may have the larger crew on its left" {
   expect owners.has(3)
 }
 
-test "every address in and around a small boundary goes where the ticket says" (
+test "every address in and around a small boundary gets the region that the rule gives it" (
   red: [Cell],
   blue: [Cell],
   spare: [Cell],
@@ -127,7 +128,7 @@ test "every address in and around a small boundary goes where the ticket says" (
   check_addresses(Region.new(on_grid(red), on_grid(blue), boundary), count, wider_grid())
 }
 
-test "addresses with any coordinates go where the ticket says" (
+test "addresses with any coordinates get the regions that the rule gives them" (
   red: [Point],
   blue: [Point],
   spare: [Point],
@@ -138,7 +139,7 @@ test "addresses with any coordinates go where the ticket says" (
   check_addresses(Region.new(red, blue, boundary), count, addresses + red + blue + spare)
 }
 
-test "every layout's members and neighbors go where the ticket says" {
+test "every layout's members and neighbors get the regions that the rule gives them" {
   var rng = random.new(1)
   layout = each(Layout.all)
   (red, blue) = (layout.points(40, edit rng), layout.points(25, edit rng))

@@ -9,7 +9,7 @@ import ./support/fairness { is_fair }
 import ./support/helpers { at, box, circle, dented_ring, grid, ring }
 import ./support/views { points_of }
 
-// Returns the ticket's town, in which a third of the homes are at the center.
+// Returns a town with a third of its homes at the center, and its shops on the outskirts.
 fn tower_block_town(shops: [Point], are_shops_red: Bool) -> Region {
   houses = grid(128).filter(point => point != at(0, 0))
   homes = houses + List.filled(houses.size / 2, at(0, 0))

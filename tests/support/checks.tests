@@ -40,7 +40,7 @@ fn check_kind(members: [Member], line: Line, left: [Member], right: [Member]) {
   expect on_line.map(member => (member.point.x, member.point.y, member.index)).is_sorted()
 }
 
-// Checks a cut, or its refusal, against the ticket's words.
+// Checks a cut, or its refusal, against README.md's rules for fair cuts.
 pub fn checked_cut(region: Region, left: Int, right: Int) -> Cut? {
   (red, blue) = (points_of(region.red), points_of(region.blue))
   cut = region.cut_for(left, right) catch NoFairLine(e) {

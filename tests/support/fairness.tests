@@ -1,4 +1,4 @@
-// A slow, plain model of a fair cut. It's written from the ticket, and calls none of the package.
+// A slow, plain model of a fair cut. It's written from README.md, and calls none of the package.
 
 import math { tau }
 import random { Rng }

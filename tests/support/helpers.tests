@@ -104,7 +104,7 @@ pub fn mirrored(points: [(Int, Int)]) -> List<Point> {
   all
 }
 
-// The ticket's twelve points, each 5 from the origin.
+// Twelve points, each 5 from the origin, as in README.md's town that can't be divided among 3.
 pub fn ring() -> List<Point> { mirrored([(5, 0), (0, 5), (3, 4), (4, 3)]) }
 
 // The same, with just one line through the origin that leaves only four on each side.
