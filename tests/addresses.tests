@@ -116,6 +116,17 @@ test "a tree that's built by hand may have the larger crew on its left" {
   expect owners.has(3)
 }
 
+test "with a fork's regions on the wrong sides, only a directory finds their members" {
+  cut = readme_town().cut()
+  expect cut.line == Line { from: at(1, 1), to: at(9, 9) }
+
+  tree = Tree.fork(cut.line, :leaf(cut.right), :leaf(cut.left))
+  directory = tree.directory()
+  expect tree.find_region(at(2, 7)) is none and directory.find_region(at(2, 7)) == 1
+  expect tree.find_region(at(8, 2)) is none and directory.find_region(at(8, 2)) == 0
+  expect are_in(tree, 0, [at(5, 5)]) and are_in(tree, none, [at(2, 9)])
+}
+
 test "every address in and around a small boundary gets the region that the rule gives it" (
   red: [Cell],
   blue: [Cell],

@@ -19,6 +19,26 @@ test "crews of 3 and 1 share the README's town, and equal crews halve it" {
   expect equal.left.red == halved.left.red and equal.left.blue == halved.left.blue
 }
 
+test "crews of 1 and 3 get a different line in the README's town from crews of 3 and 1" {
+  (small, large) = (readme_town().cut_for(1, 3), readme_town().cut_for(3, 1))
+  expect small.line == Line { from: at(9, 5), to: at(1, 1) }
+  expect indexes(small.left.red) == [3] and indexes(small.left.blue) == [3, 5]
+  expect large.line == Line { from: at(9, 9), to: at(2, 7) }
+  expect indexes(large.left.red) == [0, 2, 3] and indexes(large.left.blue) == [0, 2, 3, 4, 5, 6]
+}
+
+test "crews in the same proportion get the same cut" {
+  left_crew = each(1, 2, 100)
+  cut = readme_town().cut_for(left_crew, 2 * left_crew)
+  expect cut.line == Line.vertical(3)
+  expect indexes(cut.left.red) == [0, 1] and indexes(cut.left.blue) == [0, 1]
+}
+
+test "of two bad crews, the first is named" {
+  expect readme_town().cut_for(1_048_577, 0) fails BadRegionCount { count: 1_048_577 }
+  expect readme_town().cut_for(-1, 1_048_577) fails BadRegionCount { count: -1 }
+}
+
 test "a crew below 1, or crews that pass the limit together, are a bad count" {
   town = readme_town()
   expect town.cut_for(0, 2) fails BadRegionCount { count: 0 }

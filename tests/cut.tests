@@ -1,4 +1,4 @@
-import halves { Cut, Line, Member, Outside, Point, Region }
+import halves { Cut, Line, Member, Outside, Point, Region, halving_line }
 import random
 
 import ./support/checks { check_cut }
@@ -18,6 +18,12 @@ test "two clusters are cut by one slanted line" {
   expect "{cut.left.corners()}" == "[(10, 7), (10, 10), (0, 10), (0, 1/3)]"
 }
 
+test "with one kind or none, the halving line is vertical and faces north" {
+  expect halving_line([at(1, 1), at(5, 9)], []) == Line.vertical(3)
+  expect halving_line([], [at(2, 0), at(7, 3), at(9, 9)]) == Line.vertical(7)
+  expect halving_line([], []) == Line.vertical(-1)
+}
+
 test "a point outside the boundary is refused, and one on it isn't" {
   expect Region.new([at(0, 0), at(5, 2)], [], box(0, 4)) fails Outside { kind: :red, index: 1 }
   expect Region.new([at(4, 2)], [at(2, -1)], box(0, 4)) fails Outside { kind: :blue, index: 0 }
@@ -35,6 +41,10 @@ test "of several points outside, the first is named, and red before blue" {
     kind: :blue,
     index: 1,
   }
+}
+
+test "a bad boundary is named before a point that's outside it" {
+  expect Region.new([at(9, 9)], [], [at(0, 0), at(4, 0), at(1, 1), at(0, 4)]) fails :not_convex
 }
 
 fn complaint(blue: [Point], boundary: [Point], count: Int) -> Text {

@@ -4,7 +4,7 @@ import random
 import ./support/checks { check_cut, check_regions }
 import ./support/helpers { Cell, Layout, Step, at, boundary_around, box, on_grid, with_midpoints }
 import ./support/towns { readme_town }
-import ./support/views { indexes, outlines, points_of }
+import ./support/views { outlines, points_of, summary }
 
 type Depth = Int where 0 <= it <= 4
 
@@ -32,13 +32,21 @@ fn check_division(red: [Point], blue: [Point], boundary: [Point], count: Int) {
   check_regions(red, blue, tree.regions(), count)
 }
 
-test "the README's example makes the regions that it shows" {
-  regions = readme_town().divide(4).regions()
-  expect regions.map(r => "{indexes(r.red)} {indexes(r.blue)} {r.corners()}") == [
+test "the README's example makes the regions that it shows, and its directory keeps them" {
+  tree = readme_town().divide(4)
+  expect each(tree, tree.directory().tree).regions().map(summary) == [
     "[1] [1, 4] [(6, 6), (10, 10), (0, 10), (0, 6)]",
     "[0] [0, 2] [(0, 0), (6, 6), (0, 6)]",
     "[2] [6, 7] [(10, 27/5), (10, 10), (7/3, 7/3)]",
     "[3] [3, 5] [(0, 0), (10, 0), (10, 27/5), (7/3, 7/3)]",
+  ]
+}
+
+test "a region can be divided again, and its members keep their indexes" {
+  region = readme_town().divide(4).regions()[3]
+  expect region.divide(2).regions().map(summary) == [
+    "[3] [3] [(0, 0), (8, 0), (8, 23/5), (7/3, 7/3)]",
+    "[] [5] [(8, 0), (10, 0), (10, 27/5), (8, 23/5)]",
   ]
 }
 

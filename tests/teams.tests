@@ -1,6 +1,6 @@
 // Dividing among counts that aren't powers of two.
 
-import halves { Member, NoEvenDivision, Point, Region, Tree }
+import halves { Line, Member, NoEvenDivision, Point, Region, Tree }
 import random
 
 import ./support/checks { check_regions, checked_cut }
@@ -65,6 +65,16 @@ test "with no points, each of 3 workers gets some area" {
   tree = Region.new([], [], box(0, 4)).divide(3)
   expect loads(tree) == List.filled(3, (0, 0))
   expect tree.regions().all(region => region.corners().size >= 3)
+}
+
+test "an empty square is cut down the middle, whatever the crews" {
+  square = Region.new([], [], box(0, 12))
+  expect square.cut_for(1, 5).line == Line.vertical(6)
+  expect outlines(square.divide(3)) == [
+    "(0, 0) (0, 12) (6, 0) (6, 12)",
+    "(12, 12) (12, 6) (6, 12) (6, 6)",
+    "(12, 0) (12, 6) (6, 0) (6, 6)",
+  ]
 }
 
 test "shops in the middle of a ring can be divided among 6, and not among 3" {

@@ -22,3 +22,8 @@ pub fn describe(tree: Tree) -> Text {
     :fork(line, left, right) => "{line} ({describe(left)}) ({describe(right)})"
   }
 }
+
+// Gives a region's red indexes, its blue ones and its corners.
+pub fn summary(region: Region) -> Text {
+  "{indexes(region.red)} {indexes(region.blue)} {region.corners()}"
+}
