@@ -3,11 +3,12 @@
 import halves { Point, Region }
 import random
 
+import ../test/support/towns { box, in_square }
+
 fn main() -> u8 {
-  boundary = [(0, 0), (1000, 0), (1000, 1000), (0, 1000)].map(((x, y)) => Point { x, y })
   var rng = random.new(1)
-  points = List.filled_by(100_000, _ => Point { x: rng.below(1000), y: rng.below(1000) })
-  whole = Region.new(points[..40_000], points[40_000..], boundary)
+  points = in_square(100_000, 999, edit rng)
+  whole = Region.new(points[..40_000], points[40_000..], box(0, 1000))
   for count in [1_048_575, 1_048_576] {
     start = Clock.monotonic()
     loads = whole.divide(count).regions().map(region => region.red.size + region.blue.size)

@@ -3,6 +3,8 @@
 import halves { Member, Point, Region }
 import random { Rng }
 
+import ./support/towns { at, box }
+
 const points_of_each_kind = 500_000
 const region_count = 1024
 
@@ -12,11 +14,11 @@ fn Layout.points(self, edit rng: Rng) -> List<Point> {
   List.filled_by(points_of_each_kind, _ => {
     (a, b) = (rng.below(1_000_000_000), rng.below(1_000_000_000))
     match self {
-      :scattered => Point { x: a, y: b }
-      :crowded => Point { x: a % 30, y: b % 30 }
-      :collinear => Point { x: 3 * a, y: -2 * a }
-      :parabola => Point { x: a, y: a * a }
-      :anywhere => Point { x: Int.wrap(rng.next()), y: Int.wrap(rng.next()) }
+      :scattered => at(a, b)
+      :crowded => at(a % 30, b % 30)
+      :collinear => at(3 * a, -2 * a)
+      :parabola => at(a, a * a)
+      :anywhere => at(Int.wrap(rng.next()), Int.wrap(rng.next()))
     }
   })
 }
@@ -27,8 +29,7 @@ fn is_even_load(members: [Member], region: Region) -> Bool {
 }
 
 fn main() -> u8 {
-  (low, high) = (Int.min_value(), Int.max_value())
-  boundary = [(low, low), (high, low), (high, high), (low, high)].map(((x, y)) => Point { x, y })
+  boundary = box(Int.min_value(), Int.max_value())
   var rng = random.new(1)
   for layout in Layout.all {
     (red, blue) = (layout.points(edit rng), layout.points(edit rng))

@@ -3,10 +3,12 @@
 
 import halves { Point, Region }
 
-fn on_street(y: Int) -> Point { Point { x: 5, y } }
+import ./support/towns { at, rectangle }
+
+fn on_street(y: Int) -> Point { at(5, y) }
 
 fn main() -> u8 {
-  boundary = [(0, 0), (10, 0), (10, 1_000_000), (0, 1_000_000)].map(((x, y)) => Point { x, y })
+  boundary = rectangle(at(0, 0), at(10, 1_000_000))
   shops = List.filled_by(400_000, y => on_street(y))
   homes = List.filled_by(600_000, y => on_street(400_000 + y))
   tree = Region.new(shops, homes, boundary).divide(1000)

@@ -5,16 +5,15 @@ import halves { NoEvenDivision, Point, Region }
 import math { tau }
 import random { Rng }
 
-fn in_square(count: Size, edit rng: Rng) -> List<Point> {
-  List.filled_by(count, _ => Point { x: rng.below(1_000_000), y: rng.below(1_000_000) })
-}
+import ./support/towns { at, box, in_square }
 
 fn is_share(load: Int, total: Int, count: Int) -> Bool {
   total / count <= load <= total.ceil_div(count)
 }
 
 fn divides_among_any_count(boundary: [Point], edit rng: Rng) -> Bool {
-  whole = Region.new(in_square(400_000, edit rng), in_square(600_000, edit rng), boundary)
+  (red, blue) = (in_square(400_000, 999_999, edit rng), in_square(600_000, 999_999, edit rng))
+  whole = Region.new(red, blue, boundary)
   [768, 999, 1000].all(count => {
     start = Clock.monotonic()
     regions = whole.divide(count).regions()
@@ -33,7 +32,7 @@ fn circle(radius: F64) -> List<Point> {
   count = 50_001
   List.filled_by(count, index => {
     angle = tau * F64(index) / F64(count)
-    Point { x: whole_part(radius * angle.cos()), y: whole_part(radius * angle.sin()) }
+    at(whole_part(radius * angle.cos()), whole_part(radius * angle.sin()))
   })
 }
 
@@ -53,8 +52,7 @@ fn refuses_rings(boundary: [Point]) -> Bool {
 }
 
 fn main() -> u8 {
-  (low, high) = (-1_000_000_000, 1_000_000_000)
-  boundary = [(low, low), (high, low), (high, high), (low, high)].map(((x, y)) => Point { x, y })
+  boundary = box(-1_000_000_000, 1_000_000_000)
   var rng = random.new(1)
   if not divides_among_any_count(boundary, edit rng) {
     Log.line("a count that isn't a power of two wasn't served evenly")

@@ -3,15 +3,7 @@
 
 import halves { Line, NoFairLine, Point, Region }
 
-const reach = 288
-
-fn town(east: Int) -> List<Point> {
-  side = 2 * reach + 1
-  List.filled_by(side * side, cell => Point {
-    x: east + cell % side - reach,
-    y: cell / side - reach,
-  })
-}
+import ./support/towns { at, box, grid }
 
 fn refuses(whole: Region, left_crew: Int, right_crew: Int) -> Bool {
   _ = whole.cut_for(left_crew, right_crew) catch NoFairLine(_) { return true }
@@ -19,11 +11,10 @@ fn refuses(whole: Region, left_crew: Int, right_crew: Int) -> Bool {
 }
 
 fn main() -> u8 {
-  (low, high) = (-1_000_000_000, 1_000_000_000)
-  boundary = [(low, low), (high, low), (high, high), (low, high)].map(((x, y)) => Point { x, y })
-  centers = [0, 2000, 4000]
-  shops = centers.flat_map(x => List.filled(99, Point { x, y: 0 }))
-  whole = Region.new(shops, centers.flat_map(x => town(x)), boundary)
+  centers = [at(0, 0), at(2000, 0), at(4000, 0)]
+  shops = centers.flat_map(center => List.filled(99, center))
+  homes = centers.flat_map(center => grid(center, 288))
+  whole = Region.new(shops, homes, box(-1_000_000_000, 1_000_000_000))
   if not refuses(whole, 130, 167) or whole.cut_for(99, 198).line != Line.vertical(1000) {
     Log.line("the towns weren't cut between them, and only there")
     return 1

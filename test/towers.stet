@@ -3,14 +3,10 @@
 
 import halves { NoEvenDivision, Point, Region }
 
-const reach = 408
-
-fn at(x: Int, y: Int) -> Point { Point { x, y } }
+import ./support/towns { at, box, grid }
 
 fn tower_and_houses() -> List<Point> {
-  side = 2 * reach + 1
-  grid = List.filled_by(side * side, cell => at(cell % side - reach, cell / side - reach))
-  houses = grid.filter(point => point != at(0, 0))
+  houses = grid(at(0, 0), 408).filter(point => point != at(0, 0))
   houses + List.filled(houses.size / 2, at(0, 0))
 }
 
@@ -23,7 +19,7 @@ fn shops_with(last: Point) -> List<Point> {
 
 // Returns each region's count of shops and of homes, or no counts if the town is refused.
 fn loads(shops: [Point], homes: [Point], are_shops_red: Bool) -> List<(Size, Size)> {
-  boundary = [(-1, -1), (1, -1), (1, 1), (-1, 1)].map(((x, y)) => at(10_000 * x, 10_000 * y))
+  boundary = box(-10_000, 10_000)
   (red, blue) = if are_shops_red { (shops, homes) } else { (homes, shops) }
   start = Clock.monotonic()
   regions = Region.new(red, blue, boundary).divide(3).regions() catch NoEvenDivision(_) { [] }
