@@ -5,6 +5,7 @@
 pub module
 
 part directory
+part terms/trees, terms/fairness, terms/shapes, terms/addresses
 part proofs/tree
 
 import ./cutting/choice { choose_fair_line, choose_line }
@@ -420,237 +421,4 @@ fn Tree.region_count(self) -> Int {
     :leaf(_) => 1
     :fork(_, left, right) => left.region_count() + right.region_count()
   }
-}
-
-// The rest of this file defines the terms that the claims use.
-
-spec fn first_outside(boundary: [Point], red: [Point], blue: [Point]) -> Outside? {
-  if red.find_where(point => not is_within(boundary, spot_at(point))) is some(index) {
-    return Outside { kind: :red, index }
-  }
-
-  Outside {
-    kind: :blue,
-    index: try blue.find_where(point => not is_within(boundary, spot_at(point))),
-  }
-}
-
-// The sides' counts differ by at most one, and no member is strictly on the wrong side.
-pub spec fn is_fair(line: Line, left: [Member], right: [Member]) -> Bool {
-  -1 <= left.size - right.size <= 1
-    and (every member in left { line.offset(member.point) >= 0 })
-    and (every member in right { line.offset(member.point) <= 0 })
-}
-
-// No member is strictly on the wrong side, and those on the line went left in order.
-pub spec fn are_assigned(line: Line, left: [Member], right: [Member]) -> Bool {
-  (every member in left { line.offset(member.point) >= 0 })
-    and (every member in right { line.offset(member.point) <= 0 })
-    and splits_ties_in_order(line, left, right)
-}
-
-pub spec fn halves_to_one(count: Int) -> Bool {
-  if count <= 1 { count == 1 } else { count % 2 == 0 and halves_to_one(count / 2) }
-}
-
-pub spec fn Tree.leaves(self) -> [Region] {
-  match self {
-    :leaf(region) => [region]
-    :fork(_, left, right) => left.leaves() + right.leaves()
-  }
-}
-
-pub spec fn Tree.red(self) -> [Member] { @leaves().flat_map(region => region.red) }
-
-pub spec fn Tree.blue(self) -> [Member] { @leaves().flat_map(region => region.blue) }
-
-// The line halves these members, and they're assigned to its sides by the fixed rule.
-pub spec fn follows_rule(line: Line, kind: Kind, left: [Member], right: [Member]) -> Bool {
-  count = left.size + right.size
-  line.halves((left + right).map(member => member.point))
-    and is_fair(line, left, right)
-    and splits_ties_in_order(line, left, right)
-    and left.size == if kind == :red { (count + 1) / 2 } else { count / 2 }
-}
-
-// The cut is fair to the crews, and if they're equal, it halves both kinds.
-spec fn is_fair_to(
-  crews: Crews,
-  line: Line,
-  left_red: [Member],
-  left_blue: [Member],
-  right_red: [Member],
-  right_blue: [Member],
-) -> Bool {
-  crews.are_fair(
-    left_red.size,
-    left_blue.size,
-    left_red.size + right_red.size,
-    left_blue.size + right_blue.size,
-  )
-    and are_assigned(line, left_red, right_red)
-    and are_assigned(line, left_blue, right_blue)
-    and if crews.left == crews.right {
-      follows_rule(line, :red, left_red, right_red)
-        and follows_rule(line, :blue, left_blue, right_blue)
-    }
-}
-
-spec fn Cut.serves(self, whole: Region, crews: Crews) -> Bool {
-  is_permutation(@left.red + @right.red, whole.red)
-    and is_permutation(@left.blue + @right.blue, whole.blue)
-    and is_fair_to(crews, @line, @left.red, @left.blue, @right.red, @right.blue)
-    and @splits(whole)
-}
-
-spec fn Cut.rounds_by_rule(self, whole: Region, crews: Crews) -> Bool {
-  (red, blue) = (whole.red.map(member => member.point), whole.blue.map(member => member.point))
-  crews.choose(@line, red, blue, @left.red.size, @left.blue.size)
-}
-
-// Some line can give the left crew fair counts, with no member strictly on the wrong side.
-spec fn Region.has_fair_line(self, crews: Crews) -> Bool {
-  (red, blue) = (@red.map(member => member.point), @blue.map(member => member.point))
-  any line: Line {
-    any red_count: Int {
-      any blue_count: Int { crews.can_count(line, red, blue, red_count, blue_count) }
-    }
-  }
-}
-
-// No line is fair to any split of this count whose left crew is from low to high.
-spec fn Region.has_no_fair_line(self, count: Int, low: Int, high: Int) -> Bool {
-  every crews: Crews {
-    if crews.left + crews.right == count and low <= crews.left <= high { not @has_fair_line(crews) }
-  }
-}
-
-// Each line is fair to the workers on its two sides, and the smaller crew is on its left.
-pub spec fn Tree.has_fair_cuts(self) -> Bool {
-  match self {
-    :leaf(_) => true
-    :fork(line, left, right) => 1 <= left.leaves().size <= right.leaves().size <= most_workers
-      and is_fair_to(
-        Crews { left: left.leaves().size, right: right.leaves().size },
-        line,
-        left.red(),
-        left.blue(),
-        right.red(),
-        right.blue(),
-      )
-      and left.has_fair_cuts()
-      and right.has_fair_cuts()
-  }
-}
-
-// Each line has as many regions on its left as on its right.
-pub spec fn Tree.is_balanced(self) -> Bool {
-  match self {
-    :leaf(_) => true
-    :fork(_, left, right) =>
-      left.leaves().size == right.leaves().size and left.is_balanced() and right.is_balanced()
-  }
-}
-
-// The load is the total divided by the count, rounded up or down.
-pub spec fn is_even_share(load: Int, total: Int, count: Int) -> Bool {
-  (load - 1) * count < total < (load + 1) * count
-}
-
-pub spec fn Tree.divides(self, whole: Region, count: Int) -> Bool {
-  @leaves().size == count
-    and is_permutation(@red(), whole.red)
-    and is_permutation(@blue(), whole.blue)
-    and @has_fair_cuts()
-    and (every region in @leaves() { is_even_share(region.red.size, whole.red.size, count) })
-    and (every region in @leaves() { is_even_share(region.blue.size, whole.blue.size, count) })
-    and (every region in @leaves() { is_even_share(region.load(), whole.load(), count) })
-}
-
-pub spec fn Region.load(self) -> Int { @red.size + @blue.size }
-
-// The spot is inside the region or on its border.
-pub spec fn Region.covers(self, spot: Spot) -> Bool { @shape.covers(spot) }
-
-// Each part is all of the whole that's on its side of the line, or on the line, and no more.
-pub spec fn Cut.splits(self, whole: Region) -> Bool {
-  every spot: Spot {
-    @left.covers(spot) == (whole.covers(spot) and spot_offset(@line, spot) >= 0)
-      and @right.covers(spot) == (whole.covers(spot) and spot_offset(@line, spot) <= 0)
-  }
-}
-
-pub spec fn Tree.covers(self, spot: Spot) -> Bool {
-  any region in @leaves() { region.covers(spot) }
-}
-
-// No region reaches across a line that's above it in the tree.
-pub spec fn Tree.keeps_to_sides(self) -> Bool {
-  match self {
-    :leaf(_) => true
-    :fork(line, left, right) => (every a in left.leaves() {
-      every b in right.leaves() { separates(line, a, b) }
-    })
-      and left.keeps_to_sides()
-      and right.keeps_to_sides()
-  }
-}
-
-pub spec fn separates(line: Line, left: Region, right: Region) -> Bool {
-  every spot: Spot {
-    (not left.covers(spot) or spot_offset(line, spot) >= 0)
-      and (not right.covers(spot) or spot_offset(line, spot) <= 0)
-  }
-}
-
-// The regions leave no gap in the whole, don't reach beyond it, and meet only along their cuts.
-pub spec fn Tree.tiles(self, whole: Region) -> Bool {
-  (every spot: Spot { @covers(spot) == whole.covers(spot) }) and @keeps_to_sides()
-}
-
-// Each side of each line has all of their area that's on that side, or on the line, and no more.
-pub spec fn Tree.splits_at_each_cut(self) -> Bool {
-  match self {
-    :leaf(_) => true
-    :fork(line, left, right) => (every spot: Spot {
-      left.covers(spot) == (@covers(spot) and spot_offset(line, spot) >= 0)
-        and right.covers(spot) == (@covers(spot) and spot_offset(line, spot) <= 0)
-    })
-      and left.splits_at_each_cut()
-      and right.splits_at_each_cut()
-  }
-}
-
-// The region at this index is on the point's side of each line above it, or on the left of a line
-// that the point is on.
-pub spec fn Tree.leads_to(self, point: Point, index: Int) -> Bool {
-  match self {
-    :leaf(_) => index == 0
-    :fork(line, left, right) => if index < left.leaves().size {
-      line.offset(point) >= 0 and left.leads_to(point, index)
-    } else {
-      line.offset(point) < 0 and right.leads_to(point, index - left.leaves().size)
-    }
-  }
-}
-
-pub spec fn Region.lists(self, point: Point) -> Bool {
-  any member in @red + @blue { member.point == point }
-}
-
-// No member is strictly on the wrong side of a line that's above it in the tree.
-pub spec fn Tree.keeps_members_to_sides(self) -> Bool {
-  match self {
-    :leaf(_) => true
-    :fork(line, left, right) => (every point: Point {
-      (left.first_listing(point) is none or line.offset(point) >= 0)
-        and (right.first_listing(point) is none or line.offset(point) <= 0)
-    })
-      and left.keeps_members_to_sides()
-      and right.keeps_members_to_sides()
-  }
-}
-
-pub spec fn Tree.first_listing(self, point: Point) -> Int? {
-  @leaves().find_where(region => region.lists(point))
 }

@@ -1,0 +1,113 @@
+// The terms in which claims say how a cut or a tree shares out the members.
+
+part of halves
+
+// The sides' counts differ by at most one, and no member is strictly on the wrong side.
+pub spec fn is_fair(line: Line, left: [Member], right: [Member]) -> Bool {
+  -1 <= left.size - right.size <= 1
+    and (every member in left { line.offset(member.point) >= 0 })
+    and (every member in right { line.offset(member.point) <= 0 })
+}
+
+// No member is strictly on the wrong side, and those on the line went left in order.
+pub spec fn are_assigned(line: Line, left: [Member], right: [Member]) -> Bool {
+  (every member in left { line.offset(member.point) >= 0 })
+    and (every member in right { line.offset(member.point) <= 0 })
+    and splits_ties_in_order(line, left, right)
+}
+
+// The line halves these members, and they're assigned to its sides by the fixed rule.
+pub spec fn follows_rule(line: Line, kind: Kind, left: [Member], right: [Member]) -> Bool {
+  count = left.size + right.size
+  line.halves((left + right).map(member => member.point))
+    and is_fair(line, left, right)
+    and splits_ties_in_order(line, left, right)
+    and left.size == if kind == :red { (count + 1) / 2 } else { count / 2 }
+}
+
+// The cut is fair to the crews, and if they're equal, it halves both kinds.
+spec fn is_fair_to(
+  crews: Crews,
+  line: Line,
+  left_red: [Member],
+  left_blue: [Member],
+  right_red: [Member],
+  right_blue: [Member],
+) -> Bool {
+  crews.are_fair(
+    left_red.size,
+    left_blue.size,
+    left_red.size + right_red.size,
+    left_blue.size + right_blue.size,
+  )
+    and are_assigned(line, left_red, right_red)
+    and are_assigned(line, left_blue, right_blue)
+    and if crews.left == crews.right {
+      follows_rule(line, :red, left_red, right_red)
+        and follows_rule(line, :blue, left_blue, right_blue)
+    }
+}
+
+spec fn Cut.serves(self, whole: Region, crews: Crews) -> Bool {
+  is_permutation(@left.red + @right.red, whole.red)
+    and is_permutation(@left.blue + @right.blue, whole.blue)
+    and is_fair_to(crews, @line, @left.red, @left.blue, @right.red, @right.blue)
+    and @splits(whole)
+}
+
+spec fn Cut.rounds_by_rule(self, whole: Region, crews: Crews) -> Bool {
+  (red, blue) = (whole.red.map(member => member.point), whole.blue.map(member => member.point))
+  crews.choose(@line, red, blue, @left.red.size, @left.blue.size)
+}
+
+// Some line can give the left crew fair counts, with no member strictly on the wrong side.
+spec fn Region.has_fair_line(self, crews: Crews) -> Bool {
+  (red, blue) = (@red.map(member => member.point), @blue.map(member => member.point))
+  any line: Line {
+    any red_count: Int {
+      any blue_count: Int { crews.can_count(line, red, blue, red_count, blue_count) }
+    }
+  }
+}
+
+// No line is fair to any split of this count whose left crew is from low to high.
+spec fn Region.has_no_fair_line(self, count: Int, low: Int, high: Int) -> Bool {
+  every crews: Crews {
+    if crews.left + crews.right == count and low <= crews.left <= high { not @has_fair_line(crews) }
+  }
+}
+
+// Each line is fair to the workers on its two sides, and the smaller crew is on its left.
+pub spec fn Tree.has_fair_cuts(self) -> Bool {
+  match self {
+    :leaf(_) => true
+    :fork(line, left, right) => 1 <= left.leaves().size <= right.leaves().size <= most_workers
+      and is_fair_to(
+        Crews { left: left.leaves().size, right: right.leaves().size },
+        line,
+        left.red(),
+        left.blue(),
+        right.red(),
+        right.blue(),
+      )
+      and left.has_fair_cuts()
+      and right.has_fair_cuts()
+  }
+}
+
+pub spec fn Region.load(self) -> Int { @red.size + @blue.size }
+
+// The load is the total divided by the count, rounded up or down.
+pub spec fn is_even_share(load: Int, total: Int, count: Int) -> Bool {
+  (load - 1) * count < total < (load + 1) * count
+}
+
+pub spec fn Tree.divides(self, whole: Region, count: Int) -> Bool {
+  @leaves().size == count
+    and is_permutation(@red(), whole.red)
+    and is_permutation(@blue(), whole.blue)
+    and @has_fair_cuts()
+    and (every region in @leaves() { is_even_share(region.red.size, whole.red.size, count) })
+    and (every region in @leaves() { is_even_share(region.blue.size, whole.blue.size, count) })
+    and (every region in @leaves() { is_even_share(region.load(), whole.load(), count) })
+}
