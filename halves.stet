@@ -1,10 +1,13 @@
 // Finds one straight line that halves two sets of points at once, and repeats the cut to make
 // convex regions that are balanced in both kinds. The two kinds are called red and blue. A cut may
 // also share them between two crews of unequal sizes, which serves counts that halving can't reach.
+//
+// This file has the calls that make regions and cut them. Those that say whose an address is are in
+// addresses.stet, and the terms that the claims use are in terms/.
 
 pub module
 
-part directory
+part splits, addresses
 part terms/trees, terms/fairness, terms/shapes, terms/addresses
 part proofs/tree
 
@@ -265,76 +268,6 @@ pub fn Region.divide(self, count: Int) -> Tree fails BadRegionCount | NoEvenDivi
   tree
 }
 
-// Tries each way to split the workers, from the most even to the least, and takes the first that
-// works all the way down.
-fn cut_into(take region: Region, count: Workers) -> Tree? {
-  claim if result is some(tree) { tree.divides(old region, count) and tree.tiles(old region) }
-  claim if result is some(tree) { tree.splits_at_each_cut() }
-  claim if halves_to_one(count) { result is some(tree) and tree.is_balanced() }
-  claim terminates
-  decreases count
-
-  if count == 1 { return :leaf(region) }
-
-  var next = count / 2
-  for smaller in reverse 1..count / 2 + 1 {
-    // A power of two never gets past its first split.
-    invariant not halves_to_one(count) or (smaller == count / 2 + 1 and next == count / 2)
-
-    // Only splits that have no fair line are skipped.
-    invariant region.has_no_fair_line(count, next + 1, smaller - 1)
-
-    if smaller > next { continue }
-
-    crews = split(count, smaller)
-    Cut { line, left, right } = region.fair_cut(crews) else {
-      next = region.next_to_try(count, smaller)
-      continue
-    }
-
-    spec cut = Cut { line, left, right }
-
-    // allow(deep-input): a crew is only small once every more even split has been tried and failed.
-    left_tree = cut_into(left, crews.left) else continue
-    right_tree = cut_into(right, crews.right) else continue
-    proof fork_divides(region, crews, cut, left_tree, right_tree)
-    return :fork(line, left_tree, right_tree)
-  }
-
-  none
-}
-
-fn split(count: Workers, left_crew: Workers) -> Crews {
-  require left_crew < count
-
-  Crews { left: left_crew, right: count - left_crew }
-}
-
-// Returns the next size for the left crew after one that had no fair line, or 0 if there's none.
-// Such sizes tend to come in long runs, so it rules out twice as many at a time while it can.
-fn Region.next_to_try(self, count: Workers, refused: Workers) -> Int {
-  require refused < count
-
-  claim 0 <= result < refused and @has_no_fair_line(count, result + 1, refused - 1)
-
-  (red, blue) = (@red.map(member => member.point), @blue.map(member => member.point))
-  var next = refused - 1, run = 2
-  while next >= 2 {
-    invariant 0 <= next < refused and 2 <= run <= 2 * (refused - next)
-
-    // Each run that's ruled out adjoins the one before, so no size is left unaccounted for.
-    invariant @has_no_fair_line(count, next + 1, refused - 1)
-    decreases next
-
-    last = max(next - run + 1, 1)
-    if not search.rules_out(split(count, last), split(count, next), red, blue) { break }
-
-    (next, run) = (last - 1, 2 * (next - last + 1))
-  }
-
-  next
-}
-
 // Returns the regions at the tree's leaves, with each cut's left side before its right.
 pub fn Tree.regions(self) -> List<Region> {
   claim identical(result, @leaves())
@@ -342,83 +275,5 @@ pub fn Tree.regions(self) -> List<Region> {
   match self {
     :leaf(region) => [region]
     :fork(_, left, right) => left.regions() + right.regions()
-  }
-}
-
-// Returns the index in `regions()` of the region that any point belongs to, or none if it's beyond
-// the boundary. A member's address belongs to the first region that has a member there. Any other
-// point on a cut belongs to that cut's left side.
-pub fn Tree.find_region(self, point: Point) -> Int? {
-  claim if result is some(index) {
-    0 <= index < @leaves().size
-      and @leaves()[index].contains(point)
-      and (@leaves()[index].lists(point) or @leads_to(point, index))
-  }
-
-  claim if @keeps_members_to_sides() and @first_listing(point) is some(first) { result == first }
-  claim if @splits_at_each_cut() {
-    result == (@first_listing(point) else @leaves().find_where(region => region.contains(point)))
-  }
-
-  claim terminates
-
-  proof splitting_keeps_members_to_sides(self)
-  @find_member(point) else @follow_cuts(point)
-}
-
-// A member that's on a cut may be on either side of it, so both are searched.
-fn Tree.find_member(self, point: Point) -> Int? {
-  claim if result is some(index) {
-    0 <= index < @leaves().size and @leaves()[index].lists(point)
-  }
-
-  claim if @keeps_members_to_sides() { result == @first_listing(point) }
-  claim terminates
-
-  match self {
-    :leaf(region) => if has_member_at(region.red, point) or has_member_at(region.blue, point) {
-      0
-    } else {
-      none
-    }
-    :fork(line, left, right) => {
-      side = line.side_of(point)
-      if side != :right and left.find_member(point) is some(index) { return index }
-      if side == :left { return none }
-
-      (try right.find_member(point)) + left.region_count()
-    }
-  }
-}
-
-fn Tree.follow_cuts(self, point: Point) -> Int? {
-  claim if result is some(index) {
-    0 <= index < @leaves().size and @leaves()[index].contains(point) and @leads_to(point, index)
-  }
-
-  claim if @splits_at_each_cut() {
-    result == @leaves().find_where(region => region.contains(point))
-  }
-
-  claim terminates
-
-  match self {
-    :leaf(region) => if region.contains(point) { 0 } else { none }
-    :fork(line, left, right) => {
-      if line.side_of(point) != :right { return left.follow_cuts(point) }
-
-      (try right.follow_cuts(point)) + left.region_count()
-    }
-  }
-}
-
-// This is counted each time, since callers build and match forks, which have no place to keep it. A
-// Directory does keep it.
-fn Tree.region_count(self) -> Int {
-  claim result == @leaves().size
-
-  match self {
-    :leaf(_) => 1
-    :fork(_, left, right) => left.region_count() + right.region_count()
   }
 }

@@ -1,6 +1,85 @@
-// Says whose an address is without visiting the other regions, however many there are.
+// Says whose an address is. A tree can answer by itself, and a Directory gives the same answers
+// without visiting the other regions, however many there are.
 
 part of halves
+
+// Returns the index in `regions()` of the region that any point belongs to, or none if it's beyond
+// the boundary. A member's address belongs to the first region that has a member there. Any other
+// point on a cut belongs to that cut's left side.
+pub fn Tree.find_region(self, point: Point) -> Int? {
+  claim if result is some(index) {
+    0 <= index < @leaves().size
+      and @leaves()[index].contains(point)
+      and (@leaves()[index].lists(point) or @leads_to(point, index))
+  }
+
+  claim if @keeps_members_to_sides() and @first_listing(point) is some(first) { result == first }
+  claim if @splits_at_each_cut() {
+    result == (@first_listing(point) else @leaves().find_where(region => region.contains(point)))
+  }
+
+  claim terminates
+
+  proof splitting_keeps_members_to_sides(self)
+  @find_member(point) else @follow_cuts(point)
+}
+
+// A member that's on a cut may be on either side of it, so both are searched.
+fn Tree.find_member(self, point: Point) -> Int? {
+  claim if result is some(index) {
+    0 <= index < @leaves().size and @leaves()[index].lists(point)
+  }
+
+  claim if @keeps_members_to_sides() { result == @first_listing(point) }
+  claim terminates
+
+  match self {
+    :leaf(region) => if has_member_at(region.red, point) or has_member_at(region.blue, point) {
+      0
+    } else {
+      none
+    }
+    :fork(line, left, right) => {
+      side = line.side_of(point)
+      if side != :right and left.find_member(point) is some(index) { return index }
+      if side == :left { return none }
+
+      (try right.find_member(point)) + left.region_count()
+    }
+  }
+}
+
+fn Tree.follow_cuts(self, point: Point) -> Int? {
+  claim if result is some(index) {
+    0 <= index < @leaves().size and @leaves()[index].contains(point) and @leads_to(point, index)
+  }
+
+  claim if @splits_at_each_cut() {
+    result == @leaves().find_where(region => region.contains(point))
+  }
+
+  claim terminates
+
+  match self {
+    :leaf(region) => if region.contains(point) { 0 } else { none }
+    :fork(line, left, right) => {
+      if line.side_of(point) != :right { return left.follow_cuts(point) }
+
+      (try right.follow_cuts(point)) + left.region_count()
+    }
+  }
+}
+
+// This is counted each time, since callers build and match forks, which have no place to keep it. A
+// Directory does keep it.
+fn Tree.region_count(self) -> Int {
+  claim result == @leaves().size
+
+  match self {
+    :leaf(_) => 1
+    :fork(_, left, right) => left.region_count() + right.region_count()
+  }
+}
 
 // A tree, with what `find_region` would otherwise have to work out again for each address.
 pub type Directory {
