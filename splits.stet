@@ -13,29 +13,35 @@ fn cut_into(take region: Region, count: Workers) -> Tree? {
 
   if count == 1 { return :leaf(region) }
 
-  var next = count / 2
-  for smaller in reverse 1..count / 2 + 1 {
+  var smaller = count / 2
+  spec var last_tried = smaller + 1
+  while smaller >= 1 {
+    invariant smaller <= count / 2
+
     // A power of two never gets past its first split.
-    invariant not halves_to_one(count) or (smaller == count / 2 + 1 and next == count / 2)
+    invariant not halves_to_one(count) or smaller == count / 2
 
     // Only splits that have no fair line are skipped.
-    invariant region.has_no_fair_line(count, next + 1, smaller - 1)
+    invariant region.has_no_fair_line(count, smaller + 1, last_tried - 1)
+    decreases smaller
 
-    if smaller > next { continue }
-
+    spec last_tried = smaller
     crews = split(count, smaller)
     Cut { line, left, right } = region.fair_cut(crews) else {
-      next = region.next_to_try(count, smaller)
+      smaller = region.next_to_try(count, smaller)
       continue
     }
 
     spec cut = Cut { line, left, right }
 
     // allow(deep-input): a crew is only small once every more even split has been tried and failed.
-    left_tree = cut_into(left, crews.left) else continue
-    right_tree = cut_into(right, crews.right) else continue
-    proof fork_divides(region, crews, cut, left_tree, right_tree)
-    return :fork(line, left_tree, right_tree)
+    if cut_into(left, crews.left) is some(left_tree)
+        and cut_into(right, crews.right) is some(right_tree) {
+      proof fork_divides(region, crews, cut, left_tree, right_tree)
+      return :fork(line, left_tree, right_tree)
+    }
+
+    smaller -= 1
   }
 
   none
