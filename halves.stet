@@ -17,7 +17,8 @@ import ./cutting/crews {
   shares_are_rounded,
 }
 import ./cutting/members {
-  enroll, has_member_at, is_in_order, is_roll_of, share_out, splits_ties_in_order,
+  copy_points, enroll, has_member_at, is_in_order, is_roll_of, points_of, share_out,
+  splits_ties_in_order,
 }
 import ./cutting/search
 import ./geometry/crossing
@@ -156,8 +157,8 @@ pub fn Region.contains(self, point: Point) -> Bool {
 
 // Cuts the region in two, so that each side gets half of each kind, to within one.
 pub fn Region.cut(self) -> Cut {
-  claim result.line.halves(@red.map(member => member.point))
-  claim result.line.halves(@blue.map(member => member.point))
+  claim result.line.halves(points_of(@red))
+  claim result.line.halves(points_of(@blue))
   claim is_permutation(result.left.red + result.right.red, @red)
   claim is_permutation(result.left.blue + result.right.blue, @blue)
   claim follows_rule(result.line, :red, result.left.red, result.right.red)
@@ -166,7 +167,7 @@ pub fn Region.cut(self) -> Cut {
   claim terminates
   claim never panics except ["deep recursion"]
 
-  line = choose_line(@shape, @red.map(member => member.point), @blue.map(member => member.point))
+  line = choose_line(@shape, copy_points(@red), copy_points(@blue))
   @cut_along(line, Counts {
     red: Kind.red.left_share(@red.size),
     blue: Kind.blue.left_share(@blue.size),
@@ -214,7 +215,7 @@ fn Region.fair_cut(self, crews: Crews) -> Cut? {
     return cut
   }
 
-  (red, blue) = (@red.map(member => member.point), @blue.map(member => member.point))
+  (red, blue) = (copy_points(@red), copy_points(@blue))
   line = choose_fair_line(@shape, crews, red, blue) else {
     // Any counts that were fair would make their line one that the search looks for.
     proof fair_counts_need_a_fair_line(crews, red, blue)
@@ -226,8 +227,8 @@ fn Region.fair_cut(self, crews: Crews) -> Cut? {
 
 fn Region.cut_along(self, line: Line, counts: Counts) -> Cut {
   proved require @shape.meets(line)
-  proved require line.can_leave(@red.map(member => member.point), counts.red)
-  proved require line.can_leave(@blue.map(member => member.point), counts.blue)
+  proved require line.can_leave(points_of(@red), counts.red)
+  proved require line.can_leave(points_of(@blue), counts.blue)
 
   claim result.line == line and result.splits(self)
   claim result.left.red.size == counts.red and result.left.blue.size == counts.blue

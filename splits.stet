@@ -60,7 +60,7 @@ fn Region.next_to_try(self, count: Workers, refused: Workers) -> Int {
 
   claim 0 <= result < refused and @has_no_fair_line(count, result + 1, refused - 1)
 
-  (red, blue) = (@red.map(member => member.point), @blue.map(member => member.point))
+  (red, blue) = (copy_points(@red), copy_points(@blue))
   var next = refused - 1, run = 2
   while next >= 2 {
     invariant 0 <= next < refused and 2 <= run <= 2 * (refused - next)

@@ -19,6 +19,12 @@ pub fn enroll(points: [Point]) -> List<Member> {
   members
 }
 
+pub fn copy_points(members: [Member]) -> List<Point> {
+  claim result == points_of(members)
+
+  members.map(member => member.point)
+}
+
 // Returns how many of a kind the left side of a halving line gets. An odd red point goes left and
 // an odd blue one goes right, so that the two sides' totals are within one of each other too.
 pub fn Kind.left_share(self, count: Size) -> Size {
@@ -31,7 +37,7 @@ pub fn Kind.left_share(self, count: Size) -> Size {
 // Divides members between the sides of a line, keeping their order. Those on the line go left until
 // that side has its count, and the rest go right.
 pub fn share_out(members: [Member], count: Size, line: Line) -> Shares {
-  proved require line.can_leave(members.map(member => member.point), count) and is_in_order(members)
+  proved require line.can_leave(points_of(members), count) and is_in_order(members)
 
   claim result.left.size == count
   claim result.left.size + result.right.size == members.size
@@ -85,6 +91,8 @@ pub fn has_member_at(members: [Member], point: Point) -> Bool {
 }
 
 fn is_before(a: Point, b: Point) -> Bool { (a.x, a.y) < (b.x, b.y) }
+
+pub spec fn points_of(members: [Member]) -> [Point] { members.map(member => member.point) }
 
 // Every point is among the members exactly once, under its own index, and nothing else is.
 pub spec fn is_roll_of(points: [Point], members: [Member]) -> Bool {

@@ -59,8 +59,8 @@ proof fn rule_survives_reordering(
 
 proof fn halving_is_fair(whole: Region, crews: Crews, cut: Cut) {
   require crews.left == crews.right, cut.splits(whole)
-  require cut.line.halves(whole.red.map(member => member.point))
-  require cut.line.halves(whole.blue.map(member => member.point))
+  require cut.line.halves(points_of(whole.red))
+  require cut.line.halves(points_of(whole.blue))
   require is_permutation(cut.left.red + cut.right.red, whole.red)
   require is_permutation(cut.left.blue + cut.right.blue, whole.blue)
   require follows_rule(cut.line, :red, cut.left.red, cut.right.red)

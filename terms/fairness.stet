@@ -19,7 +19,7 @@ pub spec fn are_assigned(line: Line, left: [Member], right: [Member]) -> Bool {
 // The line halves these members, and they're assigned to its sides by the fixed rule.
 pub spec fn follows_rule(line: Line, kind: Kind, left: [Member], right: [Member]) -> Bool {
   count = left.size + right.size
-  line.halves((left + right).map(member => member.point))
+  line.halves(points_of(left + right))
     and is_fair(line, left, right)
     and splits_ties_in_order(line, left, right)
     and left.size == if kind == :red { (count + 1) / 2 } else { count / 2 }
@@ -56,13 +56,13 @@ spec fn Cut.serves(self, whole: Region, crews: Crews) -> Bool {
 }
 
 spec fn Cut.rounds_by_rule(self, whole: Region, crews: Crews) -> Bool {
-  (red, blue) = (whole.red.map(member => member.point), whole.blue.map(member => member.point))
+  (red, blue) = (points_of(whole.red), points_of(whole.blue))
   crews.choose(@line, red, blue, @left.red.size, @left.blue.size)
 }
 
 // Some line can give the left crew fair counts, with no member strictly on the wrong side.
 spec fn Region.has_fair_line(self, crews: Crews) -> Bool {
-  (red, blue) = (@red.map(member => member.point), @blue.map(member => member.point))
+  (red, blue) = (points_of(@red), points_of(@blue))
   any line: Line {
     any red_count: Int {
       any blue_count: Int { crews.can_count(line, red, blue, red_count, blue_count) }
