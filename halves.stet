@@ -8,7 +8,7 @@
 pub module
 
 part splits, addresses
-part terms/trees, terms/fairness, terms/shapes, terms/addresses
+part terms/trees, terms/fairness, terms/shapes, terms/addresses, terms/old_names
 part proofs/tree
 
 import ./cutting/choice { choose_fair_line, choose_line }
@@ -161,8 +161,8 @@ pub fn Region.cut(self) -> Cut {
   claim result.line.halves(points_of(@blue))
   claim is_permutation(result.left.red + result.right.red, @red)
   claim is_permutation(result.left.blue + result.right.blue, @blue)
-  claim follows_rule(result.line, :red, result.left.red, result.right.red)
-  claim follows_rule(result.line, :blue, result.left.blue, result.right.blue)
+  claim are_halved_by_rule(result.line, :red, result.left.red, result.right.red)
+  claim are_halved_by_rule(result.line, :blue, result.left.blue, result.right.blue)
   claim result.splits(self)
   claim terminates
   claim never panics except ["deep recursion"]
@@ -182,7 +182,7 @@ pub fn Region.cut_for(self, left_crew: Int, right_crew: Int) -> Cut
     == (left_crew < 1 or right_crew < 1 or left_crew + right_crew > 1_048_576)
   claim if succeeds {
     crews = Crews { left: left_crew, right: right_crew }
-    result.serves(self, crews) and result.rounds_by_rule(self, crews)
+    result.is_fair_cut_of(self, crews) and result.rounds_by_rule(self, crews)
   }
 
   claim if succeeds and left_crew == right_crew { identical(result, @cut()) }
@@ -205,7 +205,7 @@ fn workers(count: Int) -> Workers fails BadRegionCount {
 
 fn Region.fair_cut(self, crews: Crews) -> Cut? {
   claim match result {
-    some(cut) => cut.serves(self, crews) and cut.rounds_by_rule(self, crews)
+    some(cut) => cut.is_fair_cut_of(self, crews) and cut.rounds_by_rule(self, crews)
     none => crews.left != crews.right and not @has_fair_line(crews)
   }
 
@@ -234,8 +234,8 @@ fn Region.cut_along(self, line: Line, counts: Counts) -> Cut {
   claim result.left.red.size == counts.red and result.left.blue.size == counts.blue
   claim is_permutation(result.left.red + result.right.red, @red)
   claim is_permutation(result.left.blue + result.right.blue, @blue)
-  claim are_assigned(line, result.left.red, result.right.red)
-  claim are_assigned(line, result.left.blue, result.right.blue)
+  claim are_on_own_sides_in_order(line, result.left.red, result.right.red)
+  claim are_on_own_sides_in_order(line, result.left.blue, result.right.blue)
 
   (red, blue) = (share_out(@red, counts.red, line), share_out(@blue, counts.blue, line))
   prove every spot: Spot {

@@ -50,7 +50,7 @@ fn Axis.median_span(self, points: [Point]) -> Span {
 // Returns the coordinates at which `line_at` is fair to two crews.
 pub fn Axis.fair_span(self, crews: Crews, red: [Point], blue: [Point]) -> Span? {
   claim every at: Int {
-    (result is some(span) and span.has(at)) == crews.accept(@line_at(at), red, blue)
+    (result is some(span) and span.has(at)) == crews.is_fair_line(@line_at(at), red, blue)
   }
 
   each_kind = try @share_span(crews, red).overlap(@share_span(crews, blue))

@@ -37,8 +37,8 @@ pub fn choose_fair_line(shape: Polygon, crews: Crews, red: [Point], blue: [Point
   proved require every point in red + blue { shape.holds(point) }
 
   claim match result {
-    some(line) => crews.accept(line, red, blue) and shape.meets(line)
-    none => every line: Line { not crews.accept(line, red, blue) }
+    some(line) => crews.is_fair_line(line, red, blue) and shape.meets(line)
+    none => every line: Line { not crews.is_fair_line(line, red, blue) }
   }
 
   if red.is_empty() and blue.is_empty() { return choose_line(shape, red, blue) }
@@ -81,7 +81,7 @@ fn square_cut(bounds: Bounds, axis: Axis, red: [Point], blue: [Point]) -> Line? 
 
 fn fair_square_cut(bounds: Bounds, axis: Axis, crews: Crews, red: [Point], blue: [Point]) -> Line? {
   claim if result is some(line) {
-    crews.accept(line, red, blue) and crosses(bounds, axis, line)
+    crews.is_fair_line(line, red, blue) and crosses(bounds, axis, line)
   }
 
   inside = try inner_span(bounds, axis)

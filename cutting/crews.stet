@@ -13,26 +13,26 @@ pub type Workers = Int where 1 <= it <= most_workers
 pub data Crews { left: Workers, right: Workers }
 
 // The left crew's exact share of some points, rounded down and up.
-pub data Share { least: Size, most: Size }
+pub data RoundedShare { least: Size, most: Size }
 
 // How many points of each kind go to the left crew.
 pub data Counts { red: Size, blue: Size }
 
 pub fn Crews.swapped(self) -> Crews { Crews { left: @right, right: @left } }
 
-pub fn Crews.share(self, total: Size) -> Share {
+pub fn Crews.share(self, total: Size) -> RoundedShare {
   claim result.least == @least(total) and result.most == @most(total)
 
   (parts, workers) = (i128(total) * @left, i128(@left + @right))
-  Share { least: Int(parts / workers), most: Int((parts + workers - 1) / workers) }
+  RoundedShare { least: Int(parts / workers), most: Int((parts + workers - 1) / workers) }
 }
 
 // The fixed rule for rounding: the left crew gets as many red points as it fairly can with this
 // line, and then as few blue ones.
 pub fn Crews.left_counts(self, line: Line, red: [Point], blue: [Point]) -> Counts {
-  proved require @accept(line, red, blue)
+  proved require @is_fair_line(line, red, blue)
 
-  claim @choose(line, red, blue, result.red, result.blue)
+  claim @get_most_red_fewest_blue(line, red, blue, result.red, result.blue)
 
   proof shares_add_up(self, red.size, blue.size)
   proof sides_add_up(line, red, blue)
@@ -59,24 +59,24 @@ pub spec fn Crews.most(self, total: Int) -> Int {
   (total * @left + @left + @right - 1) / (@left + @right)
 }
 
-// It splits the same team as the others, with a left crew that's no smaller.
-pub spec fn Crews.follow(self, other: Crews) -> Bool {
+// These crews split the same team as the others, and their left one is no smaller.
+pub spec fn Crews.give_left_at_least(self, other: Crews) -> Bool {
   @left + @right == other.left + other.right and @left >= other.left
 }
 
 pub spec fn Crews.are_between(self, smallest: Crews, largest: Crews) -> Bool {
-  @follow(smallest) and largest.follow(self)
+  @give_left_at_least(smallest) and largest.give_left_at_least(self)
 }
 
 // The left side's count of red, of blue and of both together are each its share, rounded.
-pub spec fn Crews.are_fair(self, red: Int, blue: Int, all_red: Int, all_blue: Int) -> Bool {
+pub spec fn Crews.are_fair_counts(self, red: Int, blue: Int, all_red: Int, all_blue: Int) -> Bool {
   @least(all_red) <= red <= @most(all_red)
     and @least(all_blue) <= blue <= @most(all_blue)
     and @least(all_red + all_blue) <= red + blue <= @most(all_red + all_blue)
 }
 
 // These counts are fair, and the left side can have them with no point strictly on the wrong side.
-pub spec fn Crews.can_count(
+pub spec fn Crews.can_get_fair_counts(
   self,
   line: Line,
   red: [Point],
@@ -84,13 +84,13 @@ pub spec fn Crews.can_count(
   red_count: Int,
   blue_count: Int,
 ) -> Bool {
-  @are_fair(red_count, blue_count, red.size, blue.size)
+  @are_fair_counts(red_count, blue_count, red.size, blue.size)
     and line.can_leave(red, red_count)
     and line.can_leave(blue, blue_count)
 }
 
 // Of all the counts that the left side can have, these have the most red, and then the fewest blue.
-pub spec fn Crews.choose(
+pub spec fn Crews.get_most_red_fewest_blue(
   self,
   line: Line,
   red: [Point],
@@ -98,9 +98,9 @@ pub spec fn Crews.choose(
   red_count: Int,
   blue_count: Int,
 ) -> Bool {
-  @can_count(line, red, blue, red_count, blue_count) and every other_red: Int {
+  @can_get_fair_counts(line, red, blue, red_count, blue_count) and every other_red: Int {
     every other_blue: Int {
-      if @can_count(line, red, blue, other_red, other_blue) {
+      if @can_get_fair_counts(line, red, blue, other_red, other_blue) {
         other_red < red_count or (other_red == red_count and other_blue >= blue_count)
       }
     }
@@ -113,8 +113,8 @@ pub spec fn Crews.can_share(self, line: Line, points: [Point]) -> Bool {
     and line.count_right(points) <= points.size - @least(points.size)
 }
 
-// The line is fair. If each of the three loads can be shared, `left_counts` shares them all at
-// once.
-pub spec fn Crews.accept(self, line: Line, red: [Point], blue: [Point]) -> Bool {
+// The line can share out red, blue and both together. That makes it fair, since `left_counts` then
+// shares all three at once.
+pub spec fn Crews.is_fair_line(self, line: Line, red: [Point], blue: [Point]) -> Bool {
   @can_share(line, red) and @can_share(line, blue) and @can_share(line, red + blue)
 }

@@ -2,8 +2,8 @@ import random
 import ../tests/support/fairness { chosen_counts }
 import ../tests/support/helpers { at }
 
-expect Crews { left: 2, right: 3 }.share(10) == Share { least: 4, most: 4 }
-expect Crews { left: 2, right: 3 }.share(11) == Share { least: 4, most: 5 }
+expect Crews { left: 2, right: 3 }.share(10) == RoundedShare { least: 4, most: 4 }
+expect Crews { left: 2, right: 3 }.share(11) == RoundedShare { least: 4, most: 5 }
 expect Crews { left: most_workers - 1, right: 1 }.share(1 << 56).least == (1 << 56) - (1 << 36)
 
 test "the left crew gets the most red that's fair, and then the fewest blue" {

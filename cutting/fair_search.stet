@@ -25,9 +25,9 @@ pub fn fair_line(crews: Crews, red: [Point], blue: [Point]) -> Line? {
   proved require red.size + blue.size > 0
 
   claim match result {
-    some(line) => crews.accept(line, red, blue)
+    some(line) => crews.is_fair_line(line, red, blue)
       and any point in red + blue { line.offset(point) == 0 }
-    none => every line: Line { not crews.accept(line, red, blue) }
+    none => every line: Line { not crews.is_fair_line(line, red, blue) }
   }
 
   if clash(crews, red, blue) is some((needed, spare)) {
@@ -90,7 +90,7 @@ pub fn rules_out(smallest: Crews, largest: Crews, red: [Point], blue: [Point]) -
   claim if result {
     every crews: Crews {
       every line: Line {
-        not (crews.are_between(smallest, largest) and crews.accept(line, red, blue))
+        not (crews.are_between(smallest, largest) and crews.is_fair_line(line, red, blue))
       }
     }
   }

@@ -7,7 +7,7 @@ pub data Member { index: Size, point: Point }
 
 pub type Kind = red | blue
 
-pub data Shares { left: List<Member>, right: List<Member> }
+pub data MembersBySide { left: List<Member>, right: List<Member> }
 
 // Numbers the points, and orders them by x, then by y, then by index. Any of them that share a line
 // are then in order along it, so that a cut gives one stretch of its line to each side.
@@ -36,7 +36,7 @@ pub fn Kind.left_share(self, count: Size) -> Size {
 
 // Divides members between the sides of a line, keeping their order. Those on the line go left until
 // that side has its count, and the rest go right.
-pub fn share_out(members: [Member], count: Size, line: Line) -> Shares {
+pub fn share_out(members: [Member], count: Size, line: Line) -> MembersBySide {
   proved require line.can_leave(points_of(members), count) and is_in_order(members)
 
   claim result.left.size == count
@@ -75,7 +75,7 @@ pub fn share_out(members: [Member], count: Size, line: Line) -> Shares {
     }
   }
 
-  Shares { left, right }
+  MembersBySide { left, right }
 }
 
 pub fn has_member_at(members: [Member], point: Point) -> Bool {

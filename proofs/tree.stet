@@ -5,7 +5,7 @@ part of halves
 proof fn fork_divides(whole: Region, crews: Crews, cut: Cut, left: Tree, right: Tree) {
   spec count = crews.left + crews.right
 
-  require crews.left <= crews.right, cut.serves(whole, crews)
+  require crews.left <= crews.right, cut.is_fair_cut_of(whole, crews)
   require left.divides(cut.left, crews.left), right.divides(cut.right, crews.right)
 
   claim Tree.fork(cut.line, left, right).divides(whole, count)
@@ -20,7 +20,7 @@ proof fn fork_divides(whole: Region, crews: Crews, cut: Cut, left: Tree, right: 
     left.blue(),
     right.blue(),
   )
-  prove is_fair_to(crews, cut.line, left.red(), left.blue(), right.red(), right.blue())
+  prove are_fair_sides(crews, cut.line, left.red(), left.blue(), right.red(), right.blue())
   prove tree.red() == left.red() + right.red()
   prove tree.blue() == left.blue() + right.blue()
   prove is_permutation(tree.red(), whole.red)
@@ -50,11 +50,13 @@ proof fn rule_survives_reordering(
   new_left: [Member],
   new_right: [Member],
 ) {
-  require are_assigned(line, left, right)
+  require are_on_own_sides_in_order(line, left, right)
   require is_permutation(new_left, left), is_permutation(new_right, right)
 
-  claim are_assigned(line, new_left, new_right)
-  claim if follows_rule(line, kind, left, right) { follows_rule(line, kind, new_left, new_right) }
+  claim are_on_own_sides_in_order(line, new_left, new_right)
+  claim if are_halved_by_rule(line, kind, left, right) {
+    are_halved_by_rule(line, kind, new_left, new_right)
+  }
 }
 
 proof fn halving_is_fair(whole: Region, crews: Crews, cut: Cut) {
@@ -63,10 +65,10 @@ proof fn halving_is_fair(whole: Region, crews: Crews, cut: Cut) {
   require cut.line.halves(points_of(whole.blue))
   require is_permutation(cut.left.red + cut.right.red, whole.red)
   require is_permutation(cut.left.blue + cut.right.blue, whole.blue)
-  require follows_rule(cut.line, :red, cut.left.red, cut.right.red)
-  require follows_rule(cut.line, :blue, cut.left.blue, cut.right.blue)
+  require are_halved_by_rule(cut.line, :red, cut.left.red, cut.right.red)
+  require are_halved_by_rule(cut.line, :blue, cut.left.blue, cut.right.blue)
 
-  claim cut.serves(whole, crews) and cut.rounds_by_rule(whole, crews)
+  claim cut.is_fair_cut_of(whole, crews) and cut.rounds_by_rule(whole, crews)
 
   equal_crews_halve(crews, whole.red.size)  // The other two loads go the same way.
 }

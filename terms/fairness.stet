@@ -1,32 +1,37 @@
 // The terms in which claims say how a cut or a tree shares out the members.
+//
+// "Halved" is about equal crews, and "fair" is about any two. Each term for fairness is named for
+// what it judges: counts and a line in cutting/crews.stet, and here two sides, a cut and a tree.
 
 part of halves
 
-// The sides' counts differ by at most one, and no member is strictly on the wrong side.
-pub spec fn is_fair(line: Line, left: [Member], right: [Member]) -> Bool {
-  -1 <= left.size - right.size <= 1
-    and (every member in left { line.offset(member.point) >= 0 })
+// No member is strictly on the wrong side.
+pub spec fn are_on_own_sides(line: Line, left: [Member], right: [Member]) -> Bool {
+  (every member in left { line.offset(member.point) >= 0 })
     and (every member in right { line.offset(member.point) <= 0 })
 }
 
-// No member is strictly on the wrong side, and those on the line went left in order.
-pub spec fn are_assigned(line: Line, left: [Member], right: [Member]) -> Bool {
-  (every member in left { line.offset(member.point) >= 0 })
-    and (every member in right { line.offset(member.point) <= 0 })
-    and splits_ties_in_order(line, left, right)
+// The same, and those on the line went left in order of x, then y, then index.
+pub spec fn are_on_own_sides_in_order(line: Line, left: [Member], right: [Member]) -> Bool {
+  are_on_own_sides(line, left, right) and splits_ties_in_order(line, left, right)
+}
+
+// The sides' counts differ by at most one, and no member is strictly on the wrong side.
+pub spec fn are_halved(line: Line, left: [Member], right: [Member]) -> Bool {
+  -1 <= left.size - right.size <= 1 and are_on_own_sides(line, left, right)
 }
 
 // The line halves these members, and they're assigned to its sides by the fixed rule.
-pub spec fn follows_rule(line: Line, kind: Kind, left: [Member], right: [Member]) -> Bool {
+pub spec fn are_halved_by_rule(line: Line, kind: Kind, left: [Member], right: [Member]) -> Bool {
   count = left.size + right.size
   line.halves(points_of(left + right))
-    and is_fair(line, left, right)
+    and are_halved(line, left, right)
     and splits_ties_in_order(line, left, right)
     and left.size == if kind == :red { (count + 1) / 2 } else { count / 2 }
 }
 
-// The cut is fair to the crews, and if they're equal, it halves both kinds.
-spec fn is_fair_to(
+// The two sides' members are fair to the crews, and if those are equal, both kinds are halved.
+spec fn are_fair_sides(
   crews: Crews,
   line: Line,
   left_red: [Member],
@@ -34,30 +39,32 @@ spec fn is_fair_to(
   right_red: [Member],
   right_blue: [Member],
 ) -> Bool {
-  crews.are_fair(
+  crews.are_fair_counts(
     left_red.size,
     left_blue.size,
     left_red.size + right_red.size,
     left_blue.size + right_blue.size,
   )
-    and are_assigned(line, left_red, right_red)
-    and are_assigned(line, left_blue, right_blue)
+    and are_on_own_sides_in_order(line, left_red, right_red)
+    and are_on_own_sides_in_order(line, left_blue, right_blue)
     and if crews.left == crews.right {
-      follows_rule(line, :red, left_red, right_red)
-        and follows_rule(line, :blue, left_blue, right_blue)
+      are_halved_by_rule(line, :red, left_red, right_red)
+        and are_halved_by_rule(line, :blue, left_blue, right_blue)
     }
 }
 
-spec fn Cut.serves(self, whole: Region, crews: Crews) -> Bool {
+// The cut's sides are fair, and between them they have just the whole's members and area.
+spec fn Cut.is_fair_cut_of(self, whole: Region, crews: Crews) -> Bool {
   is_permutation(@left.red + @right.red, whole.red)
     and is_permutation(@left.blue + @right.blue, whole.blue)
-    and is_fair_to(crews, @line, @left.red, @left.blue, @right.red, @right.blue)
+    and are_fair_sides(crews, @line, @left.red, @left.blue, @right.red, @right.blue)
     and @splits(whole)
 }
 
+// The left side has as many red points as the line fairly allows, and then as few blue ones.
 spec fn Cut.rounds_by_rule(self, whole: Region, crews: Crews) -> Bool {
   (red, blue) = (points_of(whole.red), points_of(whole.blue))
-  crews.choose(@line, red, blue, @left.red.size, @left.blue.size)
+  crews.get_most_red_fewest_blue(@line, red, blue, @left.red.size, @left.blue.size)
 }
 
 // Some line can give the left crew fair counts, with no member strictly on the wrong side.
@@ -65,7 +72,9 @@ spec fn Region.has_fair_line(self, crews: Crews) -> Bool {
   (red, blue) = (points_of(@red), points_of(@blue))
   any line: Line {
     any red_count: Int {
-      any blue_count: Int { crews.can_count(line, red, blue, red_count, blue_count) }
+      any blue_count: Int {
+        crews.can_get_fair_counts(line, red, blue, red_count, blue_count)
+      }
     }
   }
 }
@@ -82,7 +91,7 @@ pub spec fn Tree.has_fair_cuts(self) -> Bool {
   match self {
     :leaf(_) => true
     :fork(line, left, right) => 1 <= left.leaves().size <= right.leaves().size <= most_workers
-      and is_fair_to(
+      and are_fair_sides(
         Crews { left: left.leaves().size, right: right.leaves().size },
         line,
         left.red(),
@@ -102,6 +111,7 @@ pub spec fn is_even_share(load: Int, total: Int, count: Int) -> Bool {
   (load - 1) * count < total < (load + 1) * count
 }
 
+// Fair cuts share the whole's members among this many regions, and each gets an even share.
 pub spec fn Tree.divides(self, whole: Region, count: Int) -> Bool {
   @leaves().size == count
     and is_permutation(@red(), whole.red)

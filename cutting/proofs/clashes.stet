@@ -49,8 +49,8 @@ proof fn limits_decide(crews: Crews, needed: Candidates, spare: Candidates, line
   require are_limits(crews, needed, spare)
 
   claim if needed.has_median_on(line) and spare.has_median_on(line) {
-    crews.accept(line, one, other)
-      and crews.accept(line, other, one)
+    crews.is_fair_line(line, one, other)
+      and crews.is_fair_line(line, other, one)
       and any point in one { line.offset(point) == 0 }
   }
 
@@ -74,8 +74,8 @@ proof fn passing_settles_clash(crews: Crews, needed: Candidates, spare: Candidat
   }
 
   claim match found {
-    some(line) => crews.accept(line, one, other)
-      and crews.accept(line, other, one)
+    some(line) => crews.is_fair_line(line, one, other)
+      and crews.is_fair_line(line, other, one)
       and any point in one { line.offset(point) == 0 }
     none => every line: Line {
       not (crews.can_share(line, one) and crews.can_share(line, other))
@@ -127,7 +127,7 @@ proof fn no_clash_is_fair(
   require both.points == red + blue, both.rank == both.points.size - crews.most(both.points.size)
   require level(north, last) == both.median_level(north)
 
-  claim crews.accept(line, red, blue) and any point in red + blue { line.offset(point) == 0 }
+  claim crews.is_fair_line(line, red, blue) and any point in red + blue { line.offset(point) == 0 }
 
   sides_place_median(both, north, line)
   shares_add_up(crews, red.size, blue.size)

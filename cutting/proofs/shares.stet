@@ -39,7 +39,7 @@ pub proof fn shares_add_up(crews: Crews, a: Int, b: Int) {
 pub proof fn shares_grow_with_crews(smaller: Crews, larger: Crews, total: Int) {
   require total >= 0
 
-  claim if larger.follow(smaller) {
+  claim if larger.give_left_at_least(smaller) {
     smaller.least(total) <= larger.least(total) and smaller.most(total) <= larger.most(total)
   }
 }
@@ -66,9 +66,9 @@ pub proof fn sides_add_up(line: Line, red: [Point], blue: [Point]) {
 
 // A line that's fair to the crews the other way around is fair to them when it's turned around.
 pub proof fn reversing_swaps_crews(crews: Crews, line: Line, red: [Point], blue: [Point]) {
-  require crews.swapped().accept(line, red, blue)
+  require crews.swapped().is_fair_line(line, red, blue)
 
-  claim crews.accept(line.reversed(), red, blue)
+  claim crews.is_fair_line(line.reversed(), red, blue)
 
   reversing_swaps_shares(crews, line, red)  // The other two loads go the same way.
 }
@@ -82,11 +82,13 @@ proof fn reversing_swaps_shares(crews: Crews, line: Line, points: [Point]) {
 }
 
 pub proof fn fair_counts_need_a_fair_line(crews: Crews, red: [Point], blue: [Point]) {
-  require every line: Line { not crews.accept(line, red, blue) }
+  require every line: Line { not crews.is_fair_line(line, red, blue) }
 
   claim every line: Line {
     every red_count: Int {
-      every blue_count: Int { not crews.can_count(line, red, blue, red_count, blue_count) }
+      every blue_count: Int {
+        not crews.can_get_fair_counts(line, red, blue, red_count, blue_count)
+      }
     }
   }
 }
