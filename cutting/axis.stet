@@ -119,7 +119,5 @@ pub spec fn Axis.halves_at(self, points: [Point], at: Int) -> Bool {
 }
 
 pub proof fn line_at_halves(axis: Axis, points: [Point], at: Int) {
-  require axis.halves_at(points, at)
-
-  claim axis.line_at(at).halves(points)
+  claim if axis.halves_at(points, at) { axis.line_at(at).halves(points) }
 }
