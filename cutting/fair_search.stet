@@ -294,16 +294,6 @@ fn keeps_apart(reds: Groups, blues: Groups) -> Bool {
     or (reds.is_never_left() and blues.is_always_left())
 }
 
-// These say where the median is from the pivot, in the directions strictly inside the wedge. Any
-// number of the crossing points may be on the pivot's right.
-fn Groups.is_always_right(self) -> Bool { @rank < @right.size }
-
-fn Groups.is_never_left(self) -> Bool { @rank < @right.size + @repeats.size }
-
-fn Groups.is_never_right(self) -> Bool { @rank >= @right.size + @crossing.size }
-
-fn Groups.is_always_left(self) -> Bool { @rank >= @right.size + @crossing.size + @repeats.size }
-
 // Drops the points on these sides of the pivot. It also drops the repeats of the pivot that the
 // median can't reach, or both parts of every split would have to carry them all.
 fn Candidates.drop(edit self, groups: Groups, sides: Sides) {
@@ -317,7 +307,7 @@ fn Candidates.drop(edit self, groups: Groups, sides: Sides) {
   }
 
   spec before = self
-  if groups.is_never_right() and groups.is_never_left() {
+  if groups.is_always_level() {
     self = Candidates { points: [groups.repeats[0]], rank: 0 }
     proof dropping_keeps_median(before, self, groups)
     return

@@ -12,8 +12,9 @@
 //
 // The terms that the claims use, and the reasons that they hold, are in proofs/.
 
-part fair_search
-part proofs/medians, proofs/wedges, proofs/progress, proofs/order, proofs/clashes, proofs/passings
+part groups, fair_search
+part proofs/medians, proofs/wedges, proofs/groups, proofs/progress, proofs/order
+part proofs/clashes, proofs/passings
 
 import random { Rng }
 import sha256 { Sha256 }
@@ -31,22 +32,6 @@ type Wedge { start: Line, end: Line }
 // The points of one set that could be its median, and the median's place among them, counted from
 // the right.
 type Candidates { points: List<Point>, rank: Size } where rank < points.size
-
-// Where a point is, as seen from a pivot. The first three hold in every direction inside a wedge.
-// A point that changes sides comes with the direction in which it does so.
-type Placing = right | same | left | crosses(Line)
-
-// The candidates, sorted out by where they are from a pivot, and the median's place among them all.
-type Groups {
-  wedge: Wedge,
-  pivot: Point,
-  right: List<Point>,
-  repeats: List<Point>,
-  left: List<Point>,
-  crossing: List<Point>,
-  rank: Size,
-}
-  claim @wedge.sorts_out(@pivot, @right, @repeats, @left, @crossing)
 
 // Returns a line that leaves at most half of each set strictly on either side.
 pub fn halving_line(red: [Point], blue: [Point]) -> Line {
@@ -225,15 +210,11 @@ fn Candidates.thin_out(edit self, wedge: Wedge, edit rng: Rng) -> Line? {
   pivot = @draw(edit rng)
   groups = @grouped(wedge, pivot)
   Groups { right, repeats, left, crossing, .. } = groups
-
-  // Throughout the wedge, the pivot and its repeats have ranks in this range, and each crossing
-  // point that's on their right moves them up by one.
-  (first_rank, last_rank) = (right.size, right.size + repeats.size - 1)
-  if @rank < first_rank {
+  if groups.is_always_right() {
     self = Candidates { points: right + crossing, rank: @rank }
-  } else if @rank > last_rank + crossing.size {
+  } else if groups.is_always_left() {
     self = Candidates { points: left + crossing, rank: @rank - right.size - repeats.size }
-  } else if first_rank + crossing.size <= @rank <= last_rank {
+  } else if groups.is_always_level() {
     self = Candidates { points: [pivot], rank: 0 }
   }
 
@@ -242,59 +223,3 @@ fn Candidates.thin_out(edit self, wedge: Wedge, edit rng: Rng) -> Line? {
 }
 
 fn Candidates.draw(self, edit rng: Rng) -> Point { @points[rng.below(@points.size)] }
-
-// Returns the direction in which a random one of the crossing points passes the pivot.
-fn Groups.draw_crossing(self, edit rng: Rng) -> Line? {
-  claim match result {
-    some(direction) => @wedge.swaps(direction.from, direction.to)
-      and (@crossing + [@pivot]).has(direction.from)
-      and (@crossing + [@pivot]).has(direction.to)
-    none => @crossing.is_empty()
-  }
-
-  if @wedge.placing(try rng.choice(@crossing), @pivot) is :crosses(direction) {
-    direction
-  } else {
-    none
-  }
-}
-
-fn Candidates.grouped(self, wedge: Wedge, pivot: Point) -> Groups {
-  claim result.divide(self) and result.wedge == wedge and result.pivot == pivot
-  claim result.repeats.size > 0 or not @points.has(pivot)
-
-  var right = List<Point>(), repeats = List<Point>(), left = List<Point>(), crossing = List<Point>()
-  for at, point in @points {
-    invariant is_permutation(right + repeats + left + crossing, @points[..at])
-
-    match wedge.placing(point, pivot) {
-      :right => right.push(point)
-      :same => repeats.push(point)
-      :left => left.push(point)
-      :crosses(_) => crossing.push(point)
-    }
-  }
-
-  Groups { wedge, pivot, right, repeats, left, crossing, rank: @rank }
-}
-
-inline fn Wedge.placing(self, point: Point, pivot: Point) -> Placing {
-  claim (result is :right | :same) == @keeps_order(point, pivot)
-  claim (result is :left | :same) == @keeps_order(pivot, point)
-  claim if result is :crosses(direction) {
-    @swaps(direction.from, direction.to)
-      and ((direction.from, direction.to) == (pivot, point)
-        or (direction.from, direction.to) == (point, pivot))
-  }
-
-  claim if @swaps(point, pivot) or @swaps(pivot, point) { result is :crosses(_) }
-  claim if point == pivot { result is :same }
-
-  match (@start.side_of_step(pivot, point), @end.side_of_step(pivot, point)) {
-    (:left, :right) => :crosses(Line { from: pivot, to: point })
-    (:right, :left) => :crosses(Line { from: point, to: pivot })
-    (:on, :on) => :same
-    (:left, _) | (_, :left) => :left
-    (:right, _) | (_, :right) => :right
-  }
-}

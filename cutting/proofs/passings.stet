@@ -17,10 +17,6 @@ spec fn Wedge.has_same_passings(
   }
 }
 
-spec fn Wedge.has_inside(self, direction: Line) -> Bool {
-  @start.turn_to(direction) > 0 and @end.turn_to(direction) < 0
-}
-
 spec fn Groups.share_pivot(self, other: Groups) -> Bool {
   @wedge == other.wedge and @pivot == other.pivot
 }
@@ -57,21 +53,6 @@ spec fn Candidates.retreats_from(self, before: Candidates, groups: Groups, sides
   }
 }
 
-proof fn groups_place_median(set: Candidates, groups: Groups, direction: Line) {
-  spec (median, at) = (set.median_level(direction), level(direction, groups.pivot))
-
-  require groups.divide(set), groups.wedge.has(direction)
-
-  claim if groups.is_never_right() { median >= at }
-  claim if groups.is_never_left() { median <= at }
-  claim if groups.wedge.has_inside(direction) and groups.is_always_right() { median < at }
-  claim if groups.wedge.has_inside(direction) and groups.is_always_left() { median > at }
-
-  count_groups(groups.wedge, groups.pivot, groups.right, groups.repeats, groups.left, direction, at)
-  counts_add_up(set.points, groups, direction, at)
-  counts_place_median(set, direction, at)
-}
-
 // Red's median is on the right at the start, so the pivot can't be to its right and to blue's left.
 proof fn groups_are_in_order(red: Candidates, blue: Candidates, reds: Groups, blues: Groups) {
   require reds.divide(red), blues.divide(blue), reds.share_pivot(blues)
@@ -81,64 +62,6 @@ proof fn groups_are_in_order(red: Candidates, blue: Candidates, reds: Groups, bl
 
   groups_place_median(red, reds, reds.wedge.start)
   groups_place_median(blue, blues, reds.wedge.start)
-}
-
-proof fn count_groups(
-  wedge: Wedge,
-  pivot: Point,
-  right: [Point],
-  repeats: [Point],
-  left: [Point],
-  direction: Line,
-  at: Int,
-) {
-  spec middle = level(direction, pivot)
-
-  require wedge.sorts_out(pivot, right, repeats, left, []), wedge.has(direction)
-
-  claim count_below(repeats, direction, at) == if at > middle { repeats.size } else { 0 }
-  claim count_above(repeats, direction, at) == if at < middle { repeats.size } else { 0 }
-  claim if at <= middle { count_below(left, direction, at) == 0 }
-  claim if at >= middle { count_above(right, direction, at) == 0 }
-  claim if at > middle or (at == middle and wedge.has_inside(direction)) {
-    count_below(right, direction, at) == right.size
-  }
-
-  claim if at < middle or (at == middle and wedge.has_inside(direction)) {
-    count_above(left, direction, at) == left.size
-  }
-
-  prove every each in right + repeats { level(direction, each) <= middle } by {
-    order_holds_inside(wedge, direction, each, pivot)
-  }
-
-  prove every each in left + repeats { middle <= level(direction, each) } by {
-    order_holds_inside(wedge, direction, pivot, each)
-  }
-
-  if wedge.has_inside(direction) {
-    prove every each in right { level(direction, each) < middle } by {
-      gap_opens_inside(wedge, direction, each, pivot)
-    }
-
-    prove every each in left { middle < level(direction, each) } by {
-      gap_opens_inside(wedge, direction, pivot, each)
-    }
-  }
-}
-
-proof fn gap_opens_inside(wedge: Wedge, direction: Line, a: Point, b: Point) {
-  require wedge.has_inside(direction), wedge.keeps_order(a, b), not wedge.keeps_order(b, a)
-
-  claim level(direction, a) < level(direction, b)
-
-  direction_is_mix(wedge, direction, a, b)
-}
-
-proof fn direction_is_mix(wedge: Wedge, direction: Line, a: Point, b: Point) {
-  claim wedge.start.turn_to(wedge.end) * (level(direction, b) - level(direction, a))
-    == -wedge.end.turn_to(direction) * (level(wedge.start, b) - level(wedge.start, a))
-      + wedge.start.turn_to(direction) * (level(wedge.end, b) - level(wedge.end, a))
 }
 
 proof fn dropping_only_retreats(

@@ -1,4 +1,4 @@
-// Why dropping candidates and narrowing the wedge never lose the line that halves both sets.
+// What holds in every direction of a wedge, and why narrowing one never loses the medians' passing.
 
 part of search
 
@@ -11,6 +11,10 @@ spec fn Candidates.stands_for(self, whole: Candidates, wedge: Wedge) -> Bool {
 
 spec fn Wedge.has(self, direction: Line) -> Bool {
   @start.turn_to(direction) >= 0 and @end.turn_to(direction) <= 0
+}
+
+spec fn Wedge.has_inside(self, direction: Line) -> Bool {
+  @start.turn_to(direction) > 0 and @end.turn_to(direction) < 0
 }
 
 spec fn Wedge.has_passing(self, red: Candidates, blue: Candidates) -> Bool {
@@ -27,109 +31,28 @@ spec fn Wedge.swaps(self, a: Point, b: Point) -> Bool {
   level(@start, a) < level(@start, b) and level(@end, a) > level(@end, b)
 }
 
-// Any direction in a wedge is a mix of its two ends, so what both ends agree on holds there too.
+// Any direction in a wedge is a mix of its two ends.
+proof fn direction_is_mix(wedge: Wedge, direction: Line, a: Point, b: Point) {
+  claim wedge.start.turn_to(wedge.end) * (level(direction, b) - level(direction, a))
+    == -wedge.end.turn_to(direction) * (level(wedge.start, b) - level(wedge.start, a))
+      + wedge.start.turn_to(direction) * (level(wedge.end, b) - level(wedge.end, a))
+}
+
+// So what both ends agree on holds there too.
 proof fn order_holds_inside(wedge: Wedge, direction: Line, a: Point, b: Point) {
   require wedge.has(direction), wedge.keeps_order(a, b)
 
   claim level(direction, a) <= level(direction, b)
 
-  drift_is_change_of_level(wedge.start, a, b)
-  drift_is_change_of_level(wedge.end, a, b)
-  prove wedge.start.turn_to(wedge.end) * direction.drift(a, b)
-    == -wedge.end.turn_to(direction) * wedge.start.drift(a, b)
-      + wedge.start.turn_to(direction) * wedge.end.drift(a, b)
+  direction_is_mix(wedge, direction, a, b)
 }
 
-spec fn Groups.divide(self, set: Candidates) -> Bool {
-  is_permutation(@right + @repeats + @left + @crossing, set.points) and @rank == set.rank
-}
+proof fn gap_opens_inside(wedge: Wedge, direction: Line, a: Point, b: Point) {
+  require wedge.has_inside(direction), wedge.keeps_order(a, b), not wedge.keeps_order(b, a)
 
-// What's on one side of the pivot at both ends of the wedge stays there throughout it.
-spec fn Wedge.sorts_out(
-  self,
-  pivot: Point,
-  right: [Point],
-  repeats: [Point],
-  left: [Point],
-  crossing: [Point],
-) -> Bool {
-  (every each in right { @keeps_order(each, pivot) and not @keeps_order(pivot, each) })
-    and (every each in repeats { @keeps_order(each, pivot) and @keeps_order(pivot, each) })
-    and (every each in left { @keeps_order(pivot, each) and not @keeps_order(each, pivot) })
-    and (every each in crossing { @swaps(each, pivot) or @swaps(pivot, each) })
-}
+  claim level(direction, a) < level(direction, b)
 
-proof fn dropping_keeps_median(before: Candidates, after: Candidates, groups: Groups) {
-  spec (wedge, pivot) = (groups.wedge, groups.pivot)
-  spec (right, repeats, left, crossing) =
-    (groups.right, groups.repeats, groups.left, groups.crossing)
-
-  require groups.divide(before)
-  require after == before
-    or (before.rank < right.size and after.points == right + crossing and after.rank == before.rank)
-    or (after.rank >= crossing.size
-      and after.points == left + crossing
-      and after.rank == before.rank - right.size - repeats.size)
-    or (right.size + crossing.size <= before.rank < right.size + repeats.size
-      and (after.points == [pivot] or after.points == [repeats[0]]))
-
-  claim after.stands_for(before, wedge)
-
-  prove every direction: Line {
-    if wedge.has(direction) {
-      after.median_level(direction) == before.median_level(direction)
-    }
-  } by {
-    median = after.median_level(direction)
-    median_exists(after, direction)
-    prove every each in right + repeats { level(direction, each) <= level(direction, pivot) } by {
-      order_holds_inside(wedge, direction, each, pivot)
-    }
-
-    prove every each in left + repeats { level(direction, pivot) <= level(direction, each) } by {
-      order_holds_inside(wedge, direction, pivot, each)
-    }
-
-    counts_add_up(before.points, groups, direction, median)
-    if median <= level(direction, pivot) {
-      prove count_below(left, direction, median) == 0
-        and count_below(repeats, direction, median) == 0
-    } else {
-      prove count_below(right, direction, median) == right.size
-    }
-
-    if median >= level(direction, pivot) {
-      prove count_above(right, direction, median) == 0
-        and count_above(repeats, direction, median) == 0
-    } else {
-      prove count_above(left, direction, median) == left.size
-    }
-
-    counts_place_median(before, direction, median)
-  }
-}
-
-proof fn counts_add_up(points: [Point], groups: Groups, direction: Line, at: Int) {
-  spec (right, repeats, left, crossing) =
-    (groups.right, groups.repeats, groups.left, groups.crossing)
-
-  require is_permutation(right + repeats + left + crossing, points)
-
-  claim points.size == right.size + repeats.size + left.size + crossing.size
-  claim count_below(points, direction, at)
-    == count_below(right, direction, at)
-      + count_below(repeats, direction, at)
-      + count_below(left, direction, at)
-      + count_below(crossing, direction, at)
-  claim count_above(points, direction, at)
-    == count_above(right, direction, at)
-      + count_above(repeats, direction, at)
-      + count_above(left, direction, at)
-      + count_above(crossing, direction, at)
-
-  all = right + repeats + left + crossing
-  prove count_below(points, direction, at) == count_below(all, direction, at)
-  prove count_above(points, direction, at) == count_above(all, direction, at)
+  direction_is_mix(wedge, direction, a, b)
 }
 
 // The direction in which two points swap places splits the wedge into two smaller ones.
