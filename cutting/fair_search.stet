@@ -8,8 +8,9 @@
 // If that happens when facing north, there's a fair line just if those two points pass each other
 // as the direction turns, and it goes through both. Each is the "median" of its kind at some rank,
 // so the search for a halving line can find it, given a wedge that they pass in. But no half turn
-// has to swap them, so finding that wedge may mean looking in every direction. The first kind is
-// called red there, whichever it is.
+// has to swap them, so finding that wedge may mean looking in every direction. The two kinds are
+// called `needed` and `spare` here, after those two points, and each of red and blue is tried in
+// each role.
 //
 // Ruling a wedge out doesn't take the medians themselves, but only a point that stays between them.
 // So each pivot is compared with both kinds, and a wedge is only split while the points that cross
@@ -51,17 +52,17 @@ pub fn fair_line(crews: Crews, red: [Point], blue: [Point]) -> Line? {
 
 // Returns the last point of one kind that the left crew needs, and the first of the other kind that
 // it can't take, if they're in the wrong order when facing north.
-fn clash(crews: Crews, one: [Point], other: [Point]) -> (Candidates, Candidates)? {
+fn clash(crews: Crews, needed_points: [Point], spare_points: [Point]) -> (Candidates, Candidates)? {
   claim match result {
-    some((needed, spare)) => needed.points == one
-      and spare.points == other
+    some((needed, spare)) => needed.points == needed_points
+      and spare.points == spare_points
       and are_limits(crews, needed, spare)
       and is_right_of(needed, spare, Line.vertical(0))
-    none => has_no_clash(crews, one, other)
+    none => has_no_clash(crews, needed_points, spare_points)
   }
 
-  (needed, spare) = try limits(crews, crews, one, other)
-  if is_red_on_right(needed, spare, Line.vertical(0)) { return (needed, spare) }
+  (needed, spare) = try limits(crews, crews, needed_points, spare_points)
+  if needed.lies_right_of(spare, Line.vertical(0)) { return (needed, spare) }
 
   proof limits_are_in_order(crews, needed, spare)
   none
@@ -72,15 +73,15 @@ fn clash(crews: Crews, one: [Point], other: [Point]) -> (Candidates, Candidates)
 fn limits(
   smallest: Crews,
   largest: Crews,
-  one: [Point],
-  other: [Point],
+  needed_points: [Point],
+  spare_points: [Point],
 ) -> (Candidates, Candidates)? {
-  (least, most) = (smallest.share(one.size).least, largest.share(other.size).most)
-  if least == 0 or most == other.size { return none }
+  (least, most) = (smallest.share(needed_points.size).least, largest.share(spare_points.size).most)
+  if least == 0 or most == spare_points.size { return none }
 
   (
-    Candidates { points: one, rank: one.size - least },
-    Candidates { points: other, rank: other.size - most - 1 },
+    Candidates { points: needed_points, rank: needed_points.size - least },
+    Candidates { points: spare_points, rank: spare_points.size - most - 1 },
   )
 }
 
@@ -99,30 +100,35 @@ pub fn rules_out(smallest: Crews, largest: Crews, red: [Point], blue: [Point]) -
 }
 
 // In every direction, even the smallest left crew needs a point that's beyond the largest's reach.
-fn always_clash(smallest: Crews, largest: Crews, one: [Point], other: [Point]) -> Bool {
+fn always_clash(
+  smallest: Crews,
+  largest: Crews,
+  needed_points: [Point],
+  spare_points: [Point],
+) -> Bool {
   claim if result {
     every crews: Crews {
       every line: Line {
         not (crews.are_between(smallest, largest)
-          and crews.can_share(line, one)
-          and crews.can_share(line, other))
+          and crews.can_share(line, needed_points)
+          and crews.can_share(line, spare_points))
       }
     }
   }
 
-  (needed, spare) = limits(smallest, largest, one, other) else return false
-  if not is_red_on_right(needed, spare, Line.vertical(0)) { return false }
+  (needed, spare) = limits(smallest, largest, needed_points, spare_points) else return false
+  if not needed.lies_right_of(spare, Line.vertical(0)) { return false }
   if find_passing_line(needed, spare) is not none { return false }
 
   prove every crews: Crews {
     every line: Line {
       not (crews.are_between(smallest, largest)
-        and crews.can_share(line, one)
-        and crews.can_share(line, other))
+        and crews.can_share(line, needed_points)
+        and crews.can_share(line, spare_points))
     }
   } by {
-    shares_grow_with_crews(smallest, crews, one.size)
-    shares_grow_with_crews(crews, largest, other.size)
+    shares_grow_with_crews(smallest, crews, needed_points.size)
+    shares_grow_with_crews(crews, largest, spare_points.size)
     sides_place_median(needed, line, line)
     sides_place_median(spare, line, line)
   }
@@ -130,13 +136,13 @@ fn always_clash(smallest: Crews, largest: Crews, one: [Point], other: [Point]) -
   true
 }
 
-// Returns a line through both medians, unless red's is on the right in every direction.
-fn find_passing_line(red: Candidates, blue: Candidates) -> Line? {
-  proved require is_right_of(red, blue, Line.vertical(0))
+// Returns a line through both medians, unless the needed one is on the right in every direction.
+fn find_passing_line(needed: Candidates, spare: Candidates) -> Line? {
+  proved require is_right_of(needed, spare, Line.vertical(0))
 
   claim match result {
-    some(line) => red.has_median_on(line) and blue.has_median_on(line)
-    none => every direction: Line { is_right_of(red, blue, direction) }
+    some(line) => needed.has_median_on(line) and spare.has_median_on(line)
+    none => every direction: Line { is_right_of(needed, spare, direction) }
   }
 
   (north, east) = (Line.vertical(0), Line.horizontal(0))
@@ -150,106 +156,107 @@ fn find_passing_line(red: Candidates, blue: Candidates) -> Line? {
 
   // Scattered points nearly always pass between two points of the compass.
   for quarter in quarters[..3] {
-    if not is_red_on_right(red, blue, quarter.end) { return passing_line(quarter, red, blue) }
+    if not needed.lies_right_of(spare, quarter.end) { return passing_line(quarter, needed, spare) }
   }
 
-  var rng = pivot_source(red.points, blue.points)
+  var rng = pivot_source(needed.points, spare.points)
   for at, quarter in quarters {
-    invariant every done in quarters[..at] { done.has_no_passing(red, blue) }
+    invariant every done in quarters[..at] { done.has_no_passing(needed, spare) }
 
-    if find_passing(quarter, red, blue, edit rng, proof_only(red.points + blue.points))
+    if find_passing(quarter, needed, spare, edit rng, proof_only(needed.points + spare.points))
         is some(wedge) {
-      return passing_line(wedge, red, blue)
+      return passing_line(wedge, needed, spare)
     }
   }
 
   none
 }
 
-// Returns a part of the wedge that the medians pass in, though red's is on the right at both ends.
+// Returns a part of the wedge that the medians pass in, though the needed one is on the right at
+// both ends.
 fn find_passing(
   wedge: Wedge,
-  take red: Candidates,
-  take blue: Candidates,
+  take needed: Candidates,
+  take spare: Candidates,
   edit rng: Rng,
   all_points: ProofOnly<List<Point>>,
 ) -> Wedge? {
   spec points = all_points
 
-  proved require is_right_of(red, blue, wedge.start) and is_right_of(red, blue, wedge.end)
-  proved require every point in red.points + blue.points { points.has(point) }
+  proved require is_right_of(needed, spare, wedge.start) and is_right_of(needed, spare, wedge.end)
+  proved require every point in needed.points + spare.points { points.has(point) }
   decreases wedge.swap_count(points)
 
   claim match result {
     some(part) =>
-      wedge.has(part.start) and wedge.has(part.end) and part.has_passing(old red, old blue)
-    none => wedge.has_no_passing(old red, old blue)
+      wedge.has(part.start) and wedge.has(part.end) and part.has_passing(old needed, old spare)
+    none => wedge.has_no_passing(old needed, old spare)
   }
 
   claim terminates
 
-  middle = try thin_until_split(wedge, edit red, edit blue, edit rng)
+  middle = try thin_until_split(wedge, edit needed, edit spare, edit rng)
   proof narrowing(wedge, middle)
   proof parts_have_fewer_swaps(wedge, middle, points)
   (first, second) = (Wedge { ..wedge, end: middle }, Wedge { ..wedge, start: middle })
-  if not is_red_on_right(red, blue, middle) { return first }
+  if not needed.lies_right_of(spare, middle) { return first }
 
   // allow(deep-input): the splits are random, so the depth grows as the logarithm of the points.
-  find_passing(first, copy red, copy blue, edit rng, all_points)
-    else find_passing(second, red, blue, edit rng, all_points)
+  find_passing(first, copy needed, copy spare, edit rng, all_points)
+    else find_passing(second, needed, spare, edit rng, all_points)
 }
 
 // Drops candidates while that's going well, and then returns a direction to split the wedge at.
-// Returns none if red's median turns out to stay on the right throughout.
+// Returns none if the needed median turns out to stay on the right throughout.
 fn thin_until_split(
   wedge: Wedge,
-  edit red: Candidates,
-  edit blue: Candidates,
+  edit needed: Candidates,
+  edit spare: Candidates,
   edit rng: Rng,
 ) -> Line? {
-  spec all_points = old red.points + old blue.points
+  spec all_points = old needed.points + old spare.points
 
-  proved require is_right_of(red, blue, wedge.start) and is_right_of(red, blue, wedge.end)
+  proved require is_right_of(needed, spare, wedge.start) and is_right_of(needed, spare, wedge.end)
 
-  claim wedge.has_same_passings(red, blue, old red, old blue)
-  claim every point in red.points + blue.points { all_points.has(point) }
+  claim wedge.has_same_passings(needed, spare, old needed, old spare)
+  claim every point in needed.points + spare.points { all_points.has(point) }
   claim match result {
     some(middle) => wedge.swaps(middle.from, middle.to)
       and all_points.has(middle.from)
       and all_points.has(middle.to)
-    none => wedge.has_no_passing(red, blue)
+    none => wedge.has_no_passing(needed, spare)
   }
 
   // The kinds take turns to give the pivot, since even a few points can settle the whole wedge.
-  var is_reds_turn = red.points.size <= blue.points.size
+  var is_needed_next = needed.points.size <= spare.points.size
   var poor_rounds = 0
   loop {
-    invariant wedge.has_same_passings(red, blue, old red, old blue)
-    invariant every point in red.points + blue.points { all_points.has(point) }
+    invariant wedge.has_same_passings(needed, spare, old needed, old spare)
+    invariant every point in needed.points + spare.points { all_points.has(point) }
     invariant 0 <= poor_rounds < 4
-    decreases (red.points.size + blue.points.size, 4 - poor_rounds)
+    decreases (needed.points.size + spare.points.size, 4 - poor_rounds)
 
-    size = red.points.size + blue.points.size
-    pivot = if is_reds_turn { red.draw(edit rng) } else { blue.draw(edit rng) }
-    is_reds_turn = not is_reds_turn
-    (reds, blues) = (red.grouped(wedge, pivot), blue.grouped(wedge, pivot))
-    if keeps_apart(reds, blues) {
-      proof apart_never_pass(red, blue, reds, blues)
+    size = needed.points.size + spare.points.size
+    pivot = if is_needed_next { needed.draw(edit rng) } else { spare.draw(edit rng) }
+    is_needed_next = not is_needed_next
+    (needed_groups, spare_groups) = (needed.grouped(wedge, pivot), spare.grouped(wedge, pivot))
+    if keeps_apart(needed_groups, spare_groups) {
+      proof apart_never_pass(needed, spare, needed_groups, spare_groups)
       return none
     }
 
-    crossing = if reds.crossing.size >= blues.crossing.size {
-      reds.draw_crossing(edit rng)
+    crossing = if needed_groups.crossing.size >= spare_groups.crossing.size {
+      needed_groups.draw_crossing(edit rng)
     } else {
-      blues.draw_crossing(edit rng)
+      spare_groups.draw_crossing(edit rng)
     }
 
-    dropped = drop_sides(edit red, edit blue, reds, blues)
+    dropped = drop_sides(edit needed, edit spare, needed_groups, spare_groups)
 
     // Both parts of a split have to be searched, so it's put off until several rounds in a row have
     // dropped very few, or both sides have gone. One poor round is often just an unlucky pivot.
     middle = crossing else continue
-    is_poor = size - red.points.size - blue.points.size <= size / 8
+    is_poor = size - needed.points.size - spare.points.size <= size / 8
     poor_rounds = if is_poor { poor_rounds + 1 } else { 0 }
     if poor_rounds == 4 or (dropped.right and dropped.left) { return middle }
   }
@@ -257,41 +264,53 @@ fn thin_until_split(
 
 // The medians can't pass on a side of the pivot that one of them never goes to, so the candidates
 // of both kinds on that side are dropped.
-fn drop_sides(edit red: Candidates, edit blue: Candidates, reds: Groups, blues: Groups) -> Sides {
-  spec wedge = reds.wedge
+fn drop_sides(
+  edit needed: Candidates,
+  edit spare: Candidates,
+  needed_groups: Groups,
+  spare_groups: Groups,
+) -> Sides {
+  spec wedge = needed_groups.wedge
 
-  proved require is_right_of(red, blue, wedge.start) and is_right_of(red, blue, wedge.end)
-  proved require reds.divide(red) and blues.divide(blue) and reds.share_pivot(blues)
-  proved require not keeps_apart(reds, blues)
+  proved require is_right_of(needed, spare, wedge.start) and is_right_of(needed, spare, wedge.end)
+  proved require needed_groups.divide(needed)
+    and spare_groups.divide(spare)
+    and needed_groups.share_pivot(spare_groups)
+  proved require not keeps_apart(needed_groups, spare_groups)
 
-  claim wedge.has_same_passings(red, blue, old red, old blue)
-  claim every point in red.points + blue.points { (old red.points + old blue.points).has(point) }
-  claim red.points.size + blue.points.size <= old red.points.size + old blue.points.size
-  claim if reds.crossing.size + blues.crossing.size == 0
-      and reds.repeats.size + blues.repeats.size > 0 {
-    red.points.size + blue.points.size < old red.points.size + old blue.points.size
+  claim wedge.has_same_passings(needed, spare, old needed, old spare)
+  claim every point in needed.points + spare.points {
+    (old needed.points + old spare.points).has(point)
+  }
+
+  claim needed.points.size + spare.points.size <= old needed.points.size + old spare.points.size
+  claim if needed_groups.crossing.size + spare_groups.crossing.size == 0
+      and needed_groups.repeats.size + spare_groups.repeats.size > 0 {
+    needed.points.size + spare.points.size < old needed.points.size + old spare.points.size
   }
 
   sides = Sides {
-    right: reds.is_never_right() or blues.is_never_right(),
-    left: reds.is_never_left() or blues.is_never_left(),
+    right: needed_groups.is_never_right() or spare_groups.is_never_right(),
+    left: needed_groups.is_never_left() or spare_groups.is_never_left(),
   }
 
-  spec (all_red, all_blue) = (red, blue)
-  proof groups_are_in_order(red, blue, reds, blues)
+  spec (all_needed, all_spare) = (needed, spare)
+  proof groups_are_in_order(needed, spare, needed_groups, spare_groups)
   if sides.right or sides.left {
-    red.drop(reds, sides)
-    blue.drop(blues, sides)
-    proof retreat_keeps_passings(all_red, all_blue, red, blue, reds, blues, sides)
+    needed.drop(needed_groups, sides)
+    spare.drop(spare_groups, sides)
+    proof retreat_keeps_passings(
+      all_needed, all_spare, needed, spare, needed_groups, spare_groups, sides,
+    )
   }
 
   sides
 }
 
 // Inside the wedge, the pivot is always between the medians, and at most one is ever level with it.
-fn keeps_apart(reds: Groups, blues: Groups) -> Bool {
-  (reds.is_always_right() and blues.is_never_right())
-    or (reds.is_never_left() and blues.is_always_left())
+fn keeps_apart(needed_groups: Groups, spare_groups: Groups) -> Bool {
+  (needed_groups.is_always_right() and spare_groups.is_never_right())
+    or (needed_groups.is_never_left() and spare_groups.is_always_left())
 }
 
 // Drops the points on these sides of the pivot. It also drops the repeats of the pivot that the

@@ -25,7 +25,7 @@ import ./axis { Axis, Span }
 import ./crews { Crews, shares_add_up, shares_grow_with_crews, sides_add_up }
 
 // The directions that a counterclockwise turn from start to end goes through, which is at most a
-// quarter turn. Red's median is to the right of blue's at the start, and isn't at the end.
+// quarter turn.
 type Wedge { start: Line, end: Line }
   claim @start.turn_to(@end) > 0
 
@@ -75,47 +75,48 @@ fn line_through_medians(take red_points: List<Point>, take blue_points: List<Poi
   line
 }
 
-// Returns a line through both medians, in a direction in which they pass each other.
-fn passing_line(first: Wedge, take red: Candidates, take blue: Candidates) -> Line {
-  proved require first.has_passing(red, blue)
+// Returns a line through both medians, in a direction in which they pass each other. Both searches
+// end here, so either set may be either kind.
+fn passing_line(whole: Wedge, take one: Candidates, take other: Candidates) -> Line {
+  proved require whole.has_passing(one, other)
 
-  claim (old red).has_median_on(result) and (old blue).has_median_on(result)
+  claim (old one).has_median_on(result) and (old other).has_median_on(result)
 
-  spec all_red = red
-  spec all_blue = blue
-  spec all_points = red.points + blue.points
+  spec all_one = one
+  spec all_other = other
+  spec all_points = one.points + other.points
 
-  var wedge = first
-  var rng = pivot_source(red.points, blue.points)
-  while red.points.size > 1 or blue.points.size > 1 {
+  var wedge = whole
+  var rng = pivot_source(one.points, other.points)
+  while one.points.size > 1 or other.points.size > 1 {
     // The medians pass each other inside the wedge, and there the candidates still have them.
-    invariant wedge.has_passing(all_red, all_blue)
-    invariant red.stands_for(all_red, wedge) and blue.stands_for(all_blue, wedge)
-    invariant every point in red.points + blue.points { all_points.has(point) }
-    decreases (wedge.swap_count(all_points), red.points.size + blue.points.size)
+    invariant wedge.has_passing(all_one, all_other)
+    invariant one.stands_for(all_one, wedge) and other.stands_for(all_other, wedge)
+    invariant every point in one.points + other.points { all_points.has(point) }
+    decreases (wedge.swap_count(all_points), one.points.size + other.points.size)
 
-    edit larger = if red.points.size >= blue.points.size { red } else { blue }
+    edit larger = if one.points.size >= other.points.size { one } else { other }
     direction = larger.thin_out(wedge, edit rng) else continue
     proof narrowing(wedge, direction)
     proof parts_have_fewer_swaps(wedge, direction, all_points)
-    if is_red_on_right(red, blue, direction) {
+    if one.lies_right_of(other, direction) {
       wedge.start = direction
     } else {
       wedge.end = direction
     }
   }
 
-  proof last_two_are_medians(red, blue, all_red, all_blue, wedge)
-  Line { from: red.points[0], to: blue.points[0] }
+  proof last_two_are_medians(one, other, all_one, all_other, wedge)
+  Line { from: one.points[0], to: other.points[0] }
 }
 
 // The seed is a digest of the points, so the same ones always get the same cut. With a fixed seed,
 // or a hash that can be worked backward, someone could arrange them to make every pivot a bad one,
 // and the search would take quadratic time.
-fn pivot_source(red: [Point], blue: [Point]) -> Rng {
+fn pivot_source(one: [Point], other: [Point]) -> Rng {
   var hash = Sha256.new()
-  add_points(edit hash, red)
-  add_points(edit hash, blue)
+  add_points(edit hash, one)
+  add_points(edit hash, other)
   random.new(hash.digest().load_le64(0))
 }
 
@@ -136,27 +137,28 @@ fn first_wedge(red: Candidates, blue: Candidates) -> Wedge {
   claim result.has_passing(red, blue)
 
   (north, east) = (Line.vertical(0), Line.horizontal(0))
-  (start, quarter_turn) = if is_red_on_right(red, blue, north) {
+  (start, quarter_turn) = if red.lies_right_of(blue, north) {
     (north, east.reversed())
   } else {
     (north.reversed(), east)
   }
 
-  if is_red_on_right(red, blue, quarter_turn) {
+  if red.lies_right_of(blue, quarter_turn) {
     Wedge { start: quarter_turn, end: start.reversed() }
   } else {
     Wedge { start, end: quarter_turn }
   }
 }
 
-fn is_red_on_right(red: Candidates, blue: Candidates, direction: Line) -> Bool {
-  claim result == is_right_of(red, blue, direction)
+// Returns true if this median is strictly to the right of the other.
+fn Candidates.lies_right_of(self, other: Candidates, direction: Line) -> Bool {
+  claim result == is_right_of(self, other, direction)
 
   // Finding a median takes several passes and placing one takes one, so only the cheaper is found.
-  if red.points.size <= blue.points.size {
-    blue.side_of_median(direction, red.median(direction)) == :left
+  if @points.size <= other.points.size {
+    other.side_of_median(direction, @median(direction)) == :left
   } else {
-    red.side_of_median(direction, blue.median(direction)) == :right
+    @side_of_median(direction, other.median(direction)) == :right
   }
 }
 

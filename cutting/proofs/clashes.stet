@@ -11,19 +11,19 @@ spec fn are_limits(crews: Crews, needed: Candidates, spare: Candidates) -> Bool 
 
 // No vertical line has a needed point to its right and a spare one to its left, even if one of the
 // two is allowed to be on it.
-spec fn has_no_clash(crews: Crews, one: [Point], other: [Point]) -> Bool {
-  (least, most) = (crews.least(one.size), crews.most(other.size))
+spec fn has_no_clash(crews: Crews, needed_points: [Point], spare_points: [Point]) -> Bool {
+  (least, most) = (crews.least(needed_points.size), crews.most(spare_points.size))
   every x: Int {
     line = Line.vertical(x)
-    (line.count_left(other) <= most or line.count_left(one) >= least)
-      and (line.count_right(one) <= one.size - least
-        or line.count_right(other) >= other.size - most)
+    (line.count_left(spare_points) <= most or line.count_left(needed_points) >= least)
+      and (line.count_right(needed_points) <= needed_points.size - least
+        or line.count_right(spare_points) >= spare_points.size - most)
   }
 }
 
-spec fn Wedge.has_no_passing(self, red: Candidates, blue: Candidates) -> Bool {
+spec fn Wedge.has_no_passing(self, needed: Candidates, spare: Candidates) -> Bool {
   every direction: Line {
-    if @has(direction) { is_right_of(red, blue, direction) }
+    if @has(direction) { is_right_of(needed, spare, direction) }
   }
 }
 
@@ -44,28 +44,28 @@ proof fn sides_place_median(set: Candidates, direction: Line, line: Line) {
 
 // A line through both limits is fair, and no line is while they're in the wrong order.
 proof fn limits_decide(crews: Crews, needed: Candidates, spare: Candidates, line: Line) {
-  spec (one, other) = (needed.points, spare.points)
+  spec (needed_points, spare_points) = (needed.points, spare.points)
 
   require are_limits(crews, needed, spare)
 
   claim if needed.has_median_on(line) and spare.has_median_on(line) {
-    crews.is_fair_line(line, one, other)
-      and crews.is_fair_line(line, other, one)
-      and any point in one { line.offset(point) == 0 }
+    crews.is_fair_line(line, needed_points, spare_points)
+      and crews.is_fair_line(line, spare_points, needed_points)
+      and any point in needed_points { line.offset(point) == 0 }
   }
 
   claim if is_right_of(needed, spare, line) {
-    not (crews.can_share(line, one) and crews.can_share(line, other))
+    not (crews.can_share(line, needed_points) and crews.can_share(line, spare_points))
   }
 
   sides_place_median(needed, line, line)
   sides_place_median(spare, line, line)
-  shares_add_up(crews, one.size, other.size)
-  sides_add_up(line, one, other)
+  shares_add_up(crews, needed_points.size, spare_points.size)
+  sides_add_up(line, needed_points, spare_points)
 }
 
 proof fn passing_settles_clash(crews: Crews, needed: Candidates, spare: Candidates, found: Line?) {
-  spec (one, other) = (needed.points, spare.points)
+  spec (needed_points, spare_points) = (needed.points, spare.points)
 
   require are_limits(crews, needed, spare)
   require match found {
@@ -74,11 +74,11 @@ proof fn passing_settles_clash(crews: Crews, needed: Candidates, spare: Candidat
   }
 
   claim match found {
-    some(line) => crews.is_fair_line(line, one, other)
-      and crews.is_fair_line(line, other, one)
-      and any point in one { line.offset(point) == 0 }
+    some(line) => crews.is_fair_line(line, needed_points, spare_points)
+      and crews.is_fair_line(line, spare_points, needed_points)
+      and any point in needed_points { line.offset(point) == 0 }
     none => every line: Line {
-      not (crews.can_share(line, one) and crews.can_share(line, other))
+      not (crews.can_share(line, needed_points) and crews.can_share(line, spare_points))
     }
   }
 
@@ -86,7 +86,7 @@ proof fn passing_settles_clash(crews: Crews, needed: Candidates, spare: Candidat
     some(line) => limits_decide(crews, needed, spare, line)
     none => {
       prove every line: Line {
-        not (crews.can_share(line, one) and crews.can_share(line, other))
+        not (crews.can_share(line, needed_points) and crews.can_share(line, spare_points))
       } by {
         limits_decide(crews, needed, spare, line)
       }
@@ -95,17 +95,18 @@ proof fn passing_settles_clash(crews: Crews, needed: Candidates, spare: Candidat
 }
 
 proof fn limits_are_in_order(crews: Crews, needed: Candidates, spare: Candidates) {
-  spec (one, other) = (needed.points, spare.points)
-  spec (least, most) = (crews.least(one.size), crews.most(other.size))
+  spec (needed_points, spare_points) = (needed.points, spare.points)
+  spec (least, most) = (crews.least(needed_points.size), crews.most(spare_points.size))
 
   require are_limits(crews, needed, spare), not is_right_of(needed, spare, Line.vertical(0))
 
-  claim has_no_clash(crews, one, other)
+  claim has_no_clash(crews, needed_points, spare_points)
 
   prove every x: Int {
-    (Line.vertical(x).count_left(other) <= most or Line.vertical(x).count_left(one) >= least)
-      and (Line.vertical(x).count_right(one) <= one.size - least
-        or Line.vertical(x).count_right(other) >= other.size - most)
+    (Line.vertical(x).count_left(spare_points) <= most
+        or Line.vertical(x).count_left(needed_points) >= least)
+      and (Line.vertical(x).count_right(needed_points) <= needed_points.size - least
+        or Line.vertical(x).count_right(spare_points) >= spare_points.size - most)
   } by {
     sides_place_median(needed, Line.vertical(0), Line.vertical(x))
     sides_place_median(spare, Line.vertical(0), Line.vertical(x))

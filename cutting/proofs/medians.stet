@@ -88,9 +88,9 @@ proof fn counts_place_median(set: Candidates, direction: Line, at: Int) {
   median_exists(set, direction)
 }
 
-// Red's median is strictly to the right of blue's.
-spec fn is_right_of(red: Candidates, blue: Candidates, direction: Line) -> Bool {
-  red.median_level(direction) < blue.median_level(direction)
+// One set's median is strictly to the right of the other's.
+spec fn is_right_of(one: Candidates, other: Candidates, direction: Line) -> Bool {
+  one.median_level(direction) < other.median_level(direction)
 }
 
 spec fn Candidates.has_median_on(self, line: Line) -> Bool {

@@ -5,14 +5,14 @@ part of search
 
 spec fn Wedge.has_same_passings(
   self,
-  red: Candidates,
-  blue: Candidates,
-  all_red: Candidates,
-  all_blue: Candidates,
+  needed: Candidates,
+  spare: Candidates,
+  all_needed: Candidates,
+  all_spare: Candidates,
 ) -> Bool {
   every direction: Line {
     if @has(direction) {
-      is_right_of(red, blue, direction) == is_right_of(all_red, all_blue, direction)
+      is_right_of(needed, spare, direction) == is_right_of(all_needed, all_spare, direction)
     }
   }
 }
@@ -53,15 +53,23 @@ spec fn Candidates.retreats_from(self, before: Candidates, groups: Groups, sides
   }
 }
 
-// Red's median is on the right at the start, so the pivot can't be to its right and to blue's left.
-proof fn groups_are_in_order(red: Candidates, blue: Candidates, reds: Groups, blues: Groups) {
-  require reds.divide(red), blues.divide(blue), reds.share_pivot(blues)
-  require is_right_of(red, blue, reds.wedge.start)
+// The needed median is on the right at the start, so the pivot can't be to its right and to the
+// spare one's left.
+proof fn groups_are_in_order(
+  needed: Candidates,
+  spare: Candidates,
+  needed_groups: Groups,
+  spare_groups: Groups,
+) {
+  require needed_groups.divide(needed),
+    spare_groups.divide(spare),
+    needed_groups.share_pivot(spare_groups)
+  require is_right_of(needed, spare, needed_groups.wedge.start)
 
-  claim not (reds.is_never_right() and blues.is_never_left())
+  claim not (needed_groups.is_never_right() and spare_groups.is_never_left())
 
-  groups_place_median(red, reds, reds.wedge.start)
-  groups_place_median(blue, blues, reds.wedge.start)
+  groups_place_median(needed, needed_groups, needed_groups.wedge.start)
+  groups_place_median(spare, spare_groups, needed_groups.wedge.start)
 }
 
 proof fn dropping_only_retreats(
@@ -96,43 +104,52 @@ proof fn dropping_only_retreats(
 }
 
 proof fn retreat_keeps_passings(
-  all_red: Candidates,
-  all_blue: Candidates,
-  red: Candidates,
-  blue: Candidates,
-  reds: Groups,
-  blues: Groups,
+  all_needed: Candidates,
+  all_spare: Candidates,
+  needed: Candidates,
+  spare: Candidates,
+  needed_groups: Groups,
+  spare_groups: Groups,
   sides: Sides,
 ) {
-  spec wedge = reds.wedge
+  spec wedge = needed_groups.wedge
 
-  require is_right_of(all_red, all_blue, wedge.start), is_right_of(all_red, all_blue, wedge.end)
-  require reds.divide(all_red), blues.divide(all_blue), reds.share_pivot(blues)
-  require sides.right == (reds.is_never_right() or blues.is_never_right())
-  require sides.left == (reds.is_never_left() or blues.is_never_left())
-  require red.retreats_from(all_red, reds, sides), blue.retreats_from(all_blue, blues, sides)
+  require is_right_of(all_needed, all_spare, wedge.start),
+    is_right_of(all_needed, all_spare, wedge.end)
+  require needed_groups.divide(all_needed),
+    spare_groups.divide(all_spare),
+    needed_groups.share_pivot(spare_groups)
+  require sides.right == (needed_groups.is_never_right() or spare_groups.is_never_right())
+  require sides.left == (needed_groups.is_never_left() or spare_groups.is_never_left())
+  require needed.retreats_from(all_needed, needed_groups, sides),
+    spare.retreats_from(all_spare, spare_groups, sides)
 
-  claim wedge.has_same_passings(red, blue, all_red, all_blue)
+  claim wedge.has_same_passings(needed, spare, all_needed, all_spare)
 
   prove every direction: Line {
     if wedge.has(direction) {
-      is_right_of(red, blue, direction) == is_right_of(all_red, all_blue, direction)
+      is_right_of(needed, spare, direction) == is_right_of(all_needed, all_spare, direction)
     }
   } by {
-    groups_place_median(all_red, reds, direction)
-    groups_place_median(all_blue, blues, direction)
+    groups_place_median(all_needed, needed_groups, direction)
+    groups_place_median(all_spare, spare_groups, direction)
     if not wedge.has_inside(direction) {
-      edges_have_no_passing(wedge, all_red, all_blue, direction)
+      edges_have_no_passing(wedge, all_needed, all_spare, direction)
     }
   }
 }
 
 // A direction on the wedge's edge puts the points in the same order as that end does.
-proof fn edges_have_no_passing(wedge: Wedge, red: Candidates, blue: Candidates, direction: Line) {
-  require is_right_of(red, blue, wedge.start), is_right_of(red, blue, wedge.end)
+proof fn edges_have_no_passing(
+  wedge: Wedge,
+  needed: Candidates,
+  spare: Candidates,
+  direction: Line,
+) {
+  require is_right_of(needed, spare, wedge.start), is_right_of(needed, spare, wedge.end)
   require wedge.has(direction), not wedge.has_inside(direction)
 
-  claim is_right_of(red, blue, direction)
+  claim is_right_of(needed, spare, direction)
 
   end = if wedge.start.turn_to(direction) == 0 { wedge.start } else { wedge.end }
   no_line_is_parallel_to_both_ends(wedge, direction)
@@ -144,27 +161,33 @@ proof fn edges_have_no_passing(wedge: Wedge, red: Candidates, blue: Candidates, 
     direction_is_mix(wedge, direction, a, b)
   }
 
-  same_order_keeps_medians(red, blue, end, direction)
+  same_order_keeps_medians(needed, spare, end, direction)
 }
 
-proof fn same_order_keeps_medians(red: Candidates, blue: Candidates, one: Line, other: Line) {
+proof fn same_order_keeps_medians(
+  needed: Candidates,
+  spare: Candidates,
+  known: Line,
+  direction: Line,
+) {
   require every a: Point {
     every b: Point {
-      (level(other, a) < level(other, b)) == (level(one, a) < level(one, b))
+      (level(direction, a) < level(direction, b)) == (level(known, a) < level(known, b))
     }
   }
 
-  claim is_right_of(red, blue, other) == is_right_of(red, blue, one)
+  claim is_right_of(needed, spare, direction) == is_right_of(needed, spare, known)
 
-  median_exists(red, one)
-  if red.points.first_where(point => level(one, point) == red.median_level(one)) is some(median) {
-    prove count_below(red.points, other, level(other, median))
-      == count_below(red.points, one, level(one, median))
-    prove count_above(red.points, other, level(other, median))
-      == count_above(red.points, one, level(one, median))
-    counts_place_median(red, other, level(other, median))
-    counts_place_median(blue, one, level(one, median))
-    counts_place_median(blue, other, level(other, median))
+  median_exists(needed, known)
+  if needed.points.first_where(point => level(known, point) == needed.median_level(known))
+      is some(median) {
+    prove count_below(needed.points, direction, level(direction, median))
+      == count_below(needed.points, known, level(known, median))
+    prove count_above(needed.points, direction, level(direction, median))
+      == count_above(needed.points, known, level(known, median))
+    counts_place_median(needed, direction, level(direction, median))
+    counts_place_median(spare, known, level(known, median))
+    counts_place_median(spare, direction, level(direction, median))
   }
 }
 
@@ -178,23 +201,30 @@ proof fn no_line_is_parallel_to_both_ends(wedge: Wedge, direction: Line) {
     == s.turn_to(direction) * (e.to.x - e.from.x) - e.turn_to(direction) * (s.to.x - s.from.x)
 }
 
-proof fn apart_never_pass(red: Candidates, blue: Candidates, reds: Groups, blues: Groups) {
-  spec wedge = reds.wedge
+proof fn apart_never_pass(
+  needed: Candidates,
+  spare: Candidates,
+  needed_groups: Groups,
+  spare_groups: Groups,
+) {
+  spec wedge = needed_groups.wedge
 
-  require is_right_of(red, blue, wedge.start), is_right_of(red, blue, wedge.end)
-  require reds.divide(red), blues.divide(blue), reds.share_pivot(blues)
-  require keeps_apart(reds, blues)
+  require is_right_of(needed, spare, wedge.start), is_right_of(needed, spare, wedge.end)
+  require needed_groups.divide(needed),
+    spare_groups.divide(spare),
+    needed_groups.share_pivot(spare_groups)
+  require keeps_apart(needed_groups, spare_groups)
 
-  claim wedge.has_no_passing(red, blue)
+  claim wedge.has_no_passing(needed, spare)
 
   prove every direction: Line {
-    if wedge.has(direction) { is_right_of(red, blue, direction) }
+    if wedge.has(direction) { is_right_of(needed, spare, direction) }
   } by {
     if wedge.has_inside(direction) {
-      groups_place_median(red, reds, direction)
-      groups_place_median(blue, blues, direction)
+      groups_place_median(needed, needed_groups, direction)
+      groups_place_median(spare, spare_groups, direction)
     } else {
-      edges_have_no_passing(wedge, red, blue, direction)
+      edges_have_no_passing(wedge, needed, spare, direction)
     }
   }
 }

@@ -17,8 +17,9 @@ spec fn Wedge.has_inside(self, direction: Line) -> Bool {
   @start.turn_to(direction) > 0 and @end.turn_to(direction) < 0
 }
 
-spec fn Wedge.has_passing(self, red: Candidates, blue: Candidates) -> Bool {
-  is_right_of(red, blue, @start) and not is_right_of(red, blue, @end)
+// One set's median is to the right of the other's at the start, and isn't at the end.
+spec fn Wedge.has_passing(self, one: Candidates, other: Candidates) -> Bool {
+  is_right_of(one, other, @start) and not is_right_of(one, other, @end)
 }
 
 // At both ends of the wedge, a is level with b or to its right.
@@ -101,24 +102,24 @@ proof fn part_is_inside(wedge: Wedge, part: Wedge, direction: Line) {
 
 // The last two candidates pass each other in the wedge, and there each is its whole set's median.
 proof fn last_two_are_medians(
-  red: Candidates,
-  blue: Candidates,
-  all_red: Candidates,
-  all_blue: Candidates,
+  one: Candidates,
+  other: Candidates,
+  all_one: Candidates,
+  all_other: Candidates,
   wedge: Wedge,
 ) {
-  require red.points.size == 1, blue.points.size == 1
-  require red.stands_for(all_red, wedge), blue.stands_for(all_blue, wedge)
-  require wedge.has_passing(all_red, all_blue)
+  require one.points.size == 1, other.points.size == 1
+  require one.stands_for(all_one, wedge), other.stands_for(all_other, wedge)
+  require wedge.has_passing(all_one, all_other)
 
-  claim red.points[0] != blue.points[0]
-  claim all_red.has_median_on(Line { from: red.points[0], to: blue.points[0] })
-  claim all_blue.has_median_on(Line { from: red.points[0], to: blue.points[0] })
+  claim one.points[0] != other.points[0]
+  claim all_one.has_median_on(Line { from: one.points[0], to: other.points[0] })
+  claim all_other.has_median_on(Line { from: one.points[0], to: other.points[0] })
 
-  (from, to) = (red.points[0], blue.points[0])
+  (from, to) = (one.points[0], other.points[0])
   prove every direction: Line {
-    red.median_level(direction) == level(direction, from)
-      and blue.median_level(direction) == level(direction, to)
+    one.median_level(direction) == level(direction, from)
+      and other.median_level(direction) == level(direction, to)
   }
 
   prove wedge.has(wedge.start) and wedge.has(wedge.end)
