@@ -18,6 +18,13 @@
 
 part of search
 
+// A round of thinning is poor if it drops no more than one candidate in this many.
+const poor_round_ratio = 8
+
+// Both parts of a split have to be searched, and one poor round is often just an unlucky pivot. So
+// it takes this many in a row to split a wedge.
+const poor_rounds_to_split = 4
+
 // A choice among the two sides of a pivot.
 type Sides { right: Bool, left: Bool }
 
@@ -31,13 +38,13 @@ pub fn fair_line(crews: Crews, red: [Point], blue: [Point]) -> Line? {
     none => every line: Line { not crews.is_fair_line(line, red, blue) }
   }
 
-  if clash(crews, red, blue) is some((needed, spare)) {
+  if clash(crews, crews, red, blue) is some((needed, spare)) {
     found = find_passing_line(needed, spare)
     proof passing_settles_clash(crews, needed, spare, found)
     return found
   }
 
-  if clash(crews, blue, red) is some((needed, spare)) {
+  if clash(crews, crews, blue, red) is some((needed, spare)) {
     found = find_passing_line(needed, spare)
     proof passing_settles_clash(crews, needed, spare, found)  // The kinds have changed places.
     return found
@@ -50,39 +57,32 @@ pub fn fair_line(crews: Crews, red: [Point], blue: [Point]) -> Line? {
   Line.vertical(last.x)
 }
 
-// Returns the last point of one kind that the left crew needs, and the first of the other kind that
-// it can't take, if they're in the wrong order when facing north.
-fn clash(crews: Crews, needed_points: [Point], spare_points: [Point]) -> (Candidates, Candidates)? {
-  claim match result {
-    some((needed, spare)) => needed.points == needed_points
-      and spare.points == spare_points
-      and are_limits(crews, needed, spare)
-      and is_right_of(needed, spare, Line.vertical(0))
-    none => has_no_clash(crews, needed_points, spare_points)
-  }
-
-  (needed, spare) = try limits(crews, crews, needed_points, spare_points)
-  if needed.lies_right_of(spare, Line.vertical(0)) { return (needed, spare) }
-
-  proof limits_are_in_order(crews, needed, spare)
-  none
-}
-
 // Returns the last point of one kind that the smallest left crew needs, and the first of the other
-// kind that the largest can't take, if there are both.
-fn limits(
+// kind that the largest can't take, if they're in the wrong order when facing north. For a single
+// split, the smallest and the largest are the same.
+fn clash(
   smallest: Crews,
   largest: Crews,
   needed_points: [Point],
   spare_points: [Point],
 ) -> (Candidates, Candidates)? {
+  claim match result {
+    some((needed, spare)) => needed.points == needed_points
+      and spare.points == spare_points
+      and are_limits(smallest, largest, needed, spare)
+      and is_right_of(needed, spare, Line.vertical(0))
+    none => has_no_clash(smallest, largest, needed_points, spare_points)
+  }
+
   (least, most) = (smallest.share(needed_points.size).least, largest.share(spare_points.size).most)
   if least == 0 or most == spare_points.size { return none }
 
-  (
-    Candidates { points: needed_points, rank: needed_points.size - least },
-    Candidates { points: spare_points, rank: spare_points.size - most - 1 },
-  )
+  needed = Candidates { points: needed_points, rank: needed_points.size - least }
+  spare = Candidates { points: spare_points, rank: spare_points.size - most - 1 }
+  if needed.lies_right_of(spare, Line.vertical(0)) { return (needed, spare) }
+
+  proof limits_are_in_order(smallest, largest, needed, spare)
+  none
 }
 
 // Returns true if one search shows that no line is fair to these splits of a team, or to any
@@ -116,8 +116,7 @@ fn always_clash(
     }
   }
 
-  (needed, spare) = limits(smallest, largest, needed_points, spare_points) else return false
-  if not needed.lies_right_of(spare, Line.vertical(0)) { return false }
+  (needed, spare) = clash(smallest, largest, needed_points, spare_points) else return false
   if find_passing_line(needed, spare) is not none { return false }
 
   prove every crews: Crews {
@@ -233,8 +232,8 @@ fn thin_until_split(
   loop {
     invariant wedge.has_same_passings(needed, spare, old needed, old spare)
     invariant every point in needed.points + spare.points { all_points.has(point) }
-    invariant 0 <= poor_rounds < 4
-    decreases (needed.points.size + spare.points.size, 4 - poor_rounds)
+    invariant 0 <= poor_rounds < poor_rounds_to_split
+    decreases (needed.points.size + spare.points.size, poor_rounds_to_split - poor_rounds)
 
     size = needed.points.size + spare.points.size
     pivot = if is_needed_next { needed.draw(edit rng) } else { spare.draw(edit rng) }
@@ -253,12 +252,11 @@ fn thin_until_split(
 
     dropped = drop_sides(edit needed, edit spare, needed_groups, spare_groups)
 
-    // Both parts of a split have to be searched, so it's put off until several rounds in a row have
-    // dropped very few, or both sides have gone. One poor round is often just an unlucky pivot.
+    // A split is put off until the rounds have stopped helping, or both sides have gone.
     middle = crossing else continue
-    is_poor = size - needed.points.size - spare.points.size <= size / 8
+    is_poor = size - needed.points.size - spare.points.size <= size / poor_round_ratio
     poor_rounds = if is_poor { poor_rounds + 1 } else { 0 }
-    if poor_rounds == 4 or (dropped.right and dropped.left) { return middle }
+    if poor_rounds == poor_rounds_to_split or (dropped.right and dropped.left) { return middle }
   }
 }
 

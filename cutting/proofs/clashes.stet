@@ -2,17 +2,22 @@
 
 part of search
 
-// One median is the last point that the left crew needs of its kind, and the other is the first
-// that it can't take.
-spec fn are_limits(crews: Crews, needed: Candidates, spare: Candidates) -> Bool {
-  needed.rank == needed.points.size - crews.least(needed.points.size)
-    and spare.rank == spare.points.size - crews.most(spare.points.size) - 1
+// One median is the last point that the smallest left crew needs of its kind, and the other is the
+// first that the largest can't take.
+spec fn are_limits(smallest: Crews, largest: Crews, needed: Candidates, spare: Candidates) -> Bool {
+  needed.rank == needed.points.size - smallest.least(needed.points.size)
+    and spare.rank == spare.points.size - largest.most(spare.points.size) - 1
 }
 
 // No vertical line has a needed point to its right and a spare one to its left, even if one of the
 // two is allowed to be on it.
-spec fn has_no_clash(crews: Crews, needed_points: [Point], spare_points: [Point]) -> Bool {
-  (least, most) = (crews.least(needed_points.size), crews.most(spare_points.size))
+spec fn has_no_clash(
+  smallest: Crews,
+  largest: Crews,
+  needed_points: [Point],
+  spare_points: [Point],
+) -> Bool {
+  (least, most) = (smallest.least(needed_points.size), largest.most(spare_points.size))
   every x: Int {
     line = Line.vertical(x)
     (line.count_left(spare_points) <= most or line.count_left(needed_points) >= least)
@@ -46,7 +51,7 @@ proof fn sides_place_median(set: Candidates, direction: Line, line: Line) {
 proof fn limits_decide(crews: Crews, needed: Candidates, spare: Candidates, line: Line) {
   spec (needed_points, spare_points) = (needed.points, spare.points)
 
-  require are_limits(crews, needed, spare)
+  require are_limits(crews, crews, needed, spare)
 
   claim if needed.has_median_on(line) and spare.has_median_on(line) {
     crews.is_fair_line(line, needed_points, spare_points)
@@ -67,7 +72,7 @@ proof fn limits_decide(crews: Crews, needed: Candidates, spare: Candidates, line
 proof fn passing_settles_clash(crews: Crews, needed: Candidates, spare: Candidates, found: Line?) {
   spec (needed_points, spare_points) = (needed.points, spare.points)
 
-  require are_limits(crews, needed, spare)
+  require are_limits(crews, crews, needed, spare)
   require match found {
     some(line) => needed.has_median_on(line) and spare.has_median_on(line)
     none => every direction: Line { is_right_of(needed, spare, direction) }
@@ -94,13 +99,19 @@ proof fn passing_settles_clash(crews: Crews, needed: Candidates, spare: Candidat
   }
 }
 
-proof fn limits_are_in_order(crews: Crews, needed: Candidates, spare: Candidates) {
+proof fn limits_are_in_order(
+  smallest: Crews,
+  largest: Crews,
+  needed: Candidates,
+  spare: Candidates,
+) {
   spec (needed_points, spare_points) = (needed.points, spare.points)
-  spec (least, most) = (crews.least(needed_points.size), crews.most(spare_points.size))
+  spec (least, most) = (smallest.least(needed_points.size), largest.most(spare_points.size))
 
-  require are_limits(crews, needed, spare), not is_right_of(needed, spare, Line.vertical(0))
+  require are_limits(smallest, largest, needed, spare),
+    not is_right_of(needed, spare, Line.vertical(0))
 
-  claim has_no_clash(crews, needed_points, spare_points)
+  claim has_no_clash(smallest, largest, needed_points, spare_points)
 
   prove every x: Int {
     (Line.vertical(x).count_left(spare_points) <= most
@@ -124,7 +135,7 @@ proof fn no_clash_is_fair(
 ) {
   spec (north, line) = (Line.vertical(0), Line.vertical(last.x))
 
-  require has_no_clash(crews, red, blue), has_no_clash(crews, blue, red)
+  require has_no_clash(crews, crews, red, blue), has_no_clash(crews, crews, blue, red)
   require both.points == red + blue, both.rank == both.points.size - crews.most(both.points.size)
   require level(north, last) == both.median_level(north)
 
