@@ -58,7 +58,8 @@ fn split(count: Workers, left_crew: Workers) -> Crews {
 fn Region.next_to_try(self, count: Workers, refused: Workers) -> Int {
   require refused < count
 
-  claim 0 <= result < refused and @has_no_fair_line(count, result + 1, refused - 1)
+  claim 0 <= result < refused
+  claim @has_no_fair_line(count, result + 1, refused - 1)
 
   (red, blue) = (copy_points(@red), copy_points(@blue))
   var next = refused - 1, run = 2

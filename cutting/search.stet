@@ -211,11 +211,11 @@ fn Candidates.thin_out(edit self, wedge: Wedge, edit rng: Rng) -> Line? {
   spec before = self
   pivot = @draw(edit rng)
   groups = @grouped(wedge, pivot)
-  Groups { right, repeats, left, crossing, .. } = groups
+  Groups { right, repeats, left, crossing, rank, .. } = groups
   if groups.is_always_right() {
-    self = Candidates { points: right + crossing, rank: @rank }
+    self = Candidates { points: right + crossing, rank }
   } else if groups.is_always_left() {
-    self = Candidates { points: left + crossing, rank: @rank - right.size - repeats.size }
+    self = Candidates { points: left + crossing, rank: rank - right.size - repeats.size }
   } else if groups.is_always_level() {
     self = Candidates { points: [pivot], rank: 0 }
   }
