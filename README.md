@@ -1,10 +1,24 @@
 # halves
-Divides space among workers when two kinds of load both have to come out even. Give it two sets of
-integer points, called red and blue, and a convex boundary. It finds a ham-sandwich cut, which is one
-straight line that halves both sets, and repeats that to make a tree of cuts and convex regions.
-Where the workers can't be halved, a cut shares the points between two crews of unequal sizes.
+This Stet package divides an area among workers when two kinds of load both have to come out even. For
+example, it can give each courier in a town one convex region, with as many shops and as many homes as
+any other courier has, to within one.
 
-Add it to your program with `stet add PATH/TO/THIS/FOLDER geometry/halves`.
+You give it two sets of integer points, called red and blue, and a convex boundary. It finds a
+ham-sandwich cut, which is one straight line that halves both sets, and repeats that to make a tree of
+cuts and regions. Where the workers can't be halved, a cut shares the points between two crews of
+unequal sizes. The tree can then tell you whose region any address is in.
+
+## Dividing a town
+To make a program that uses the package, run these commands.
+
+```sh
+stet new couriers tool empty
+cd couriers
+stet add PATH/TO/THIS/FOLDER geometry/halves
+```
+
+Put this in src/main.stet, and run it with `stet run`. It divides four shops and eight homes among four
+workers, and prints the lines that follow it.
 
 ```stet
 import geometry/halves { Point, Region }
@@ -41,8 +55,9 @@ shops [3], homes [3, 5] in [(0, 0), (10, 0), (10, 27/5), (7/3, 7/3)]
 (11, 11) is out of town
 ```
 
-For a picture of a larger town, run the demo: `stet run demo/main.stet > town.svg`.
+For a picture of a larger town, run `stet run demo/main.stet > town.svg` in the package's folder.
 
+## The calls
 | Call | What it does |
 |-|-|
 | `Region.new(red, blue, boundary)` | Makes the whole region. The boundary's corners may go either way around. It fails with `BadBoundary` if that isn't convex or has no area, and with `Outside` if a point is beyond it. |
@@ -52,8 +67,8 @@ For a picture of a larger town, run the demo: `stet run demo/main.stet > town.sv
 | `tree.regions()` | Lists the leaves, with each cut's left side before its right. |
 | `tree.find_region(point)` | Says which region any point belongs to, as an index in `tree.regions()`, counting from 0. It's `none` if the point is beyond the boundary. |
 | `tree.directory()` | Makes a `Directory`, whose `find_region(point)` gives the same answers, and is quick however many regions there are. It keeps the tree, as its `tree`. |
-| `region.red`, `region.blue` | The members. Each has its `point`, and its `index` in the list that you passed. |
-| `region.corners()` | The corners, counterclockwise. Their `x` and `y` are exact fractions, with `numerator`, `denominator` and `to_float()`. |
+| `region.red`, `region.blue` | List the members, which are the points that belong to the region. Each has its `point`, and its `index` in the list that you passed. |
+| `region.corners()` | Lists the corners counterclockwise. Their `x` and `y` are exact fractions, with `numerator`, `denominator` and `to_float()`. |
 | `region.contains(point)` | Says whether any point is inside the region or on its border. |
 | `halving_line(red, blue)` | Finds just a line that halves both sets, with no boundary. |
 | `line.side_of(point)` | Returns `:left`, `:on` or `:right`, looking from `line.from` to `line.to`, with y growing northward. |
@@ -86,16 +101,37 @@ first**, so many members at one address can still make the calls uneven.
 each cut in turn from the top of the tree down. So the answer is the first region in the list that
 contains the point. Above, (4, 4) is on the cut between regions 1 and 2.
 
-A part of a tree goes by its own members alone. If you build a tree by hand, keep each fork's regions
-on their own sides of its line, as a cut does, since `tree.find_region` doesn't look on the wrong
-side.
+A part of a tree goes by its own members alone.
+
+**These rules are for trees whose regions keep to their own sides of each line**, as those from `divide`
+always do. If you build a tree by hand and put a region on the wrong side, `tree.find_region` won't look
+for it there, so even a member's address may get no region. A directory still finds every member, so
+the two can then disagree.
 
 `tree.find_region` takes longer the more regions there are. For a large team, make a directory once,
 and ask that. It gets a copy of the tree if you go on using yours.
 
 ```stet
-directory = tree.directory()
-owners = addresses.map(address => directory.find_region(address))
+import geometry/halves { Point, Region }
+
+fn at(x: Int, y: Int) -> Point { Point { x, y } }
+
+fn main() {
+  shops = [at(1, 1), at(8, 2)]
+  homes = [at(2, 7), at(9, 5)]
+  town = [at(0, 0), at(10, 0), at(10, 10), at(0, 10)]
+  directory = Region.new(shops, homes, town).divide(2).directory()
+
+  for address in [at(3, 3), at(9, 5)] {
+    if directory.find_region(address) is some(index) {
+      Console.print("{address} is in region {index}")
+    }
+  }
+}
+```
+```text
+(3, 3) is in region 0
+(9, 5) is in region 1
 ```
 
 ## When there's no even division
@@ -111,31 +147,44 @@ succeeds. Only one line is tried for each split, so `NoEvenDivision` means that 
 not that none exists.
 
 ## What to expect
-- Regions can be long and thin. If the two kinds lie apart, every region has to reach both.
-- A region can be just a segment or a point, with two corners or one. That happens when points are
-  collinear, repeated or on the boundary, or when there are hardly any left to share.
-- `Region.new` and a cut take close to linear time in the points and the corners. Dividing a million
-  points among 1,024 regions took about three seconds and 100 MB, and among 768, 999 or 1,000 about as
-  long. `contains` tries every edge.
-- A cut stays close to linear however many points share an address. In a town of a million homes, a
-  third of them at one address, a cut for crews of 1 and 2 took a second, and a refusal 1.4. The
-  slowest cuts are for towns that are nearly fair in every direction, such as two rings of almost the
-  same radius. Refusing a million such points took from 8 to 21 seconds, and 100,000 took 1 to 3.
-- Splits with no fair line are ruled out many at a time. Three square grids of homes, a million in all,
-  each with 99 shops at its center, took 9 seconds for 297 workers, and 2 for 298. A ring of 100,000
-  homes around 999 shops took half a second to refuse for 999 workers.
-- **A large team can still be slow**, whether it's served or refused in the end, and there's no limit
-  for every town. Splits that are all nearly fair have to be refused a few at a time, and when a cut's
-  side can't be divided, that's only found by trying each of its splits. Two rings of 50,001 points,
-  one half as wide as the other, took 8 seconds to refuse for 999 workers, or 24 if it was four fifths
-  as wide. The first pair took 75 with 500,001 in each. A power of two never has this trouble.
-- `tree.find_region` counts the regions that come before its answer, and looks for a member on both
-  sides of each cut that the point is on. Among 1,000 regions, 100,000 addresses took 0.3 seconds, or
-  one second with every member on one street. Among 100,000 regions, each address took 0.7 ms.
-- A directory only walks down the tree. With a million members and 1,048,576 regions, making one and
-  asking about 200,000 addresses took under a second. It keeps an entry for each member's address.
-- Either `find_region` may try each edge of one region, which took 0.15 ms with 100,000 corners.
-- Each region takes about 600 bytes, even if it's empty.
+- **Regions can be long and thin.** If the two kinds lie apart, every region has to reach both.
+- **A region can have no area.** It's then a segment or a point, with two corners or one. That happens
+  when points are collinear, repeated or on the boundary, or when there are hardly any left to share,
+  and sometimes where another line would have avoided it.
+- **`Region.new` and a cut take close to linear time** in the points and the corners, however many
+  points share an address. The slowest cuts are for towns that are nearly fair in every direction, such
+  as two rings of almost the same radius.
+- **A large team can be slow**, whether it's served or refused in the end, and no time limit holds for
+  every town. Splits that are all nearly fair have to be refused a few at a time, and a side that can't
+  be divided is only found out by trying each of its splits. A power of two never has this trouble.
+- **`tree.find_region` slows down as the team grows.** It counts the regions that come before its
+  answer, and looks for a member on both sides of each cut that the point is on. A directory only walks
+  down the tree.
+- **Many corners slow each question.** `contains` tries every edge of its region, and either
+  `find_region` may try every edge of one region.
+- **Each region takes about 600 bytes, even if it's empty.** Half of that is in the tree, and half is in
+  the list from `regions`. A directory also keeps an entry for each member's address. Dividing a million
+  points among 1,024 workers takes about 100 MB.
+
+These times are rough. They come from programs made by `stet build`, since `stet run` doesn't optimize.
+
+| Dividing | Points | Workers | Time |
+|-|-:|-:|-:|
+| An ordinary town | 1,000,000 | 768 to 1,024 | 3 s |
+| Three even grids of homes, with shops only at their centers | 1,000,000 | 297 | 9 s |
+| Refusing one cut that's nearly fair in every direction | 100,000 | two crews | 1 to 3 s |
+| The same | 1,000,000 | two crews | 8 to 21 s |
+| Refusing two rings, one half as wide as the other | 100,000 | 999 | 8 s |
+| The same | 1,000,000 | 999 | 75 s |
+| Refusing two rings, one four fifths as wide as the other | 100,000 | 999 | 24 s |
+
+| Asking | Addresses | Regions | Time |
+|-|-:|-:|-:|
+| A tree | 100,000 | 1,000 | 0.3 s |
+| A tree with every member on one street | 100,000 | 1,000 | 1 s |
+| A tree | 1 | 100,000 | 0.7 ms |
+| A directory of a million members, including making it | 200,000 | 1,048,576 | under 1 s |
+| Either, in a region with 100,000 corners | 1 | 1 | 0.15 ms |
 
 ## What's proved
 These rules are proved for every input, with coordinates anywhere in Int's range. proved.stet follows
@@ -166,12 +215,13 @@ integers. They don't cover time, or running out of memory or stack.
   `cut_for`.
 - Every point belongs to exactly one region, and that region `contains` it.
 
-**The shapes.** These cover every point with fractional coordinates too, so no sliver can escape them.
+**The shapes**
 - A new region is exactly the inside and the border of its boundary.
 - Each part of a cut is all of the region that's on the line or on its side of it, and no more.
 - The regions are convex. Together they cover the boundary and nothing beyond it, and a straight line
   runs between any two, so they share no area.
 - `contains` is true of just the points in a region or on its border.
+- These rules cover every point with fractional coordinates too, so no sliver can escape them.
 
 **The addresses**
 - In any tree, the region that `tree.find_region` names is in the list, and `contains` the point.
@@ -201,19 +251,22 @@ Two quick steps aren't proved: finding a median, and placing a point in the boun
 Their answers are **checked on every call**, and if one were wrong, a slower way that is proved would
 take over. So only the speed rests on them.
 
-These are **only tested**, with exact arithmetic, on small grids full of ties, in slanted boundaries,
-at the ends of Int's range and on random sets:
+## What's only tested
+These rules are tested with exact arithmetic, on small grids full of ties, in slanted boundaries, at the
+ends of Int's range and on random sets.
 - `corners()` outlines the shape that the proofs are about, counterclockwise and in lowest terms, and
   `to_float()` is the nearest float. Neither is proved never to panic.
 - A boundary that has no area, or goes around twice, is refused, and `BadBoundary` gives the right
   reason.
-- Which line is chosen when several would do.
+- Where several lines would do, a vertical or horizontal one through the region is chosen.
 - `divide` makes the same cuts as repeated calls of `cut` or `cut_for`, takes the first split that
   works, and fails with `NoEvenDivision` only when none does.
 - Reordering the points, or listing the boundary another way, changes no region.
 
-The scripts in test/ and slow/ measure the speed. Tests would also run out of time if the work grew
-quadratically on a boundary with many corners, on a ring with one fair line or none, on many repeats
-of an address, on a long run of refused splits, on a large team's directory, or on points arranged to
-defeat the search's random choices. Those choices come from a SHA-256 digest of the points, so that
-nobody can know them in advance.
+Speed is only tested too. The scripts in test/ and slow/ measure it on up to a million points. The
+tests would also run out of time if the work grew quadratically on a boundary with many corners, on a
+ring with one fair line or none, on many repeats of an address, on a long run of refused splits, on a
+large team's directory, or on points arranged to defeat the search's random choices. Those choices come
+from a SHA-256 digest of the points, so that nobody can know them in advance.
+
+AGENTS.md says where the code, the proofs and the tests are, and how to run them.

@@ -4,7 +4,7 @@ part proofs/shares
 
 import ../geometry/line { Line, Point }
 
-// Even an empty region takes about 500 bytes, so without a limit a slip could use up the memory.
+// Even an empty region takes about 600 bytes, so without a limit a slip could use up the memory.
 pub const most_workers = 1_048_576
 
 pub type Workers = Int where 1 <= it <= most_workers
