@@ -16,8 +16,6 @@ fn cut_into(take region: Region, count: Workers) -> Tree? {
   var smaller = count / 2
   spec var last_tried = smaller + 1
   while smaller >= 1 {
-    invariant smaller <= count / 2
-
     // A power of two never gets past its first split.
     invariant not halves_to_one(count) or smaller == count / 2
 

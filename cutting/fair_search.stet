@@ -127,7 +127,7 @@ fn always_clash(
     }
   } by {
     shares_grow_with_crews(smallest, crews, needed_points.size)
-    shares_grow_with_crews(crews, largest, spare_points.size)
+    shares_grow_with_crews(crews, largest, spare_points.size)  // The same from above.
     sides_place_median(needed, line, line)
     sides_place_median(spare, line, line)
   }

@@ -22,7 +22,7 @@ proof fn fork_divides(whole: Region, crews: Crews, cut: Cut, left: Tree, right: 
   )
   prove are_fair_sides(crews, cut.line, left.red(), left.blue(), right.red(), right.blue())
   prove tree.red() == left.red() + right.red()
-  prove tree.blue() == left.blue() + right.blue()
+  prove tree.blue() == left.blue() + right.blue()  // Blue goes the same way as red.
   prove is_permutation(tree.red(), whole.red)
   prove is_permutation(tree.blue(), whole.blue)
   prove cut.left.red.size + cut.right.red.size == whole.red.size
@@ -83,7 +83,7 @@ proof fn even_shares_nest(crews: Crews, total: Int, part: Int, load: Int) {
   claim if is_even_share(load, part, crews.left) { is_even_share(load, total, workers) }
   claim if is_even_share(load, total - part, crews.right) { is_even_share(load, total, workers) }
 
-  shares_are_rounded(crews, total)
+  shares_are_rounded(crews, total)  // The part is less than one away from its exact share.
   if is_even_share(load, part, crews.left) {
     share_of_share(load, part, total, crews.left, workers)
   }
@@ -100,7 +100,7 @@ proof fn share_of_share(load: Int, part: Int, total: Int, crew: Int, workers: In
 
   claim is_even_share(load, total, workers)
 
-  prove (load - 1) * crew * workers <= (part - 1) * workers
+  prove (load - 1) * crew * workers <= (part - 1) * workers  // Both are scaled, and bounded below.
   prove (load + 1) * crew * workers >= (part + 1) * workers  // The same from above.
 }
 

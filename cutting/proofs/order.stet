@@ -14,13 +14,18 @@ pub proof fn reordering_keeps_line(
 
   prove in_order(same_red) == in_order(red)
   prove in_order(same_blue) == in_order(blue)
+
+  // The same vertical lines halve the red points.
   prove every at: Int { Axis.x.halves_at(same_red, at) == Axis.x.halves_at(red, at) }
+
+  // So it is with the blue ones.
   prove every at: Int {
     Axis.x.halves_at(same_blue, at) == Axis.x.halves_at(blue, at)
   }
 
   if Axis.x.halving_span(red, blue) returns span
       and Axis.x.halving_span(same_red, same_blue) returns same_span {
+    // The two spans then have the same coordinates, and so the same middle.
     prove every at: Int { is_in(span, at) == is_in(same_span, at) }
     same_coordinates(span, same_span)
   }

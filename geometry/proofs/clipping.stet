@@ -106,7 +106,7 @@ proof fn clipping_is_exact(part: [Line], whole: [Line], line: Line) {
 
       // This is why the edges that were dropped aren't missed.
       prove every edge in whole { spot_offset(edge, spot) >= 0 } by {
-        corners_bound_ring(part, edge, spot)
+        corners_bound_ring(part, edge, spot)  // The part's corners are all inside that edge.
       }
     }
   }
